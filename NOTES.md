@@ -1,0 +1,13 @@
+# Notes
+
+## Open questions
+- **Does "one pass" forbid copying?** The index goes ahead of the records, and its size isn't known until the last one has come. We take "one pass" to mean that the caller supplies each record once, and that the fit looks at it once. Saving a file parks the records in a scratch file, and then copies them in behind the index.
+- **Should damaged records be refused too?** The spec names truncated files and damaged indexes. Checking the records would mean reading far more than a lookup's window, so they have no checksum.
+
+## Rules that must always hold
+1. Whatever moment I ask for, I get the first strike at or after it, or none if there isn't one, just as a full binary search would tell me.
+2. For every moment, the prediction is within the error that I chose, after rounding, and using the segments as they're stored.
+3. A lookup reads only the small window around its prediction.
+4. A truncated file or a damaged index is refused. It never gives me a wrong strike, and never crashes my program.
+5. The archive holds exactly the records that I gave it. If they're out of order, or the save fails, I'm told, and my old file is still whole.
+6. A billion strikes fit, at any timestamps, and I don't need the memory to hold them.
