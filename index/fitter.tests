@@ -1,0 +1,78 @@
+import ./timelines { Timeline, moments_around, rank }
+
+fn fit(times: [Int], max_error: u32) -> Model {
+  var fitter = Fitter(max_error)
+  for time in times { fitter.add(time) }
+  fitter.finish()
+}
+
+fn worst_error(model: Model, times: [Int], moments: [Int]) -> Int {
+  var worst = 0
+  for moment in moments {
+    worst = max(worst, (model.predict(moment) - rank(times, moment)).abs())
+  }
+
+  worst
+}
+
+test "every prediction is within the error" (timeline: Timeline, max_error: u8) {
+  times = timeline.times()
+  model = fit(times, max_error)
+  expect worst_error(model, times, moments_around(times)) <= max_error
+  expect model.segments.size <= times.size / (Int(max_error) + 1) + 1
+}
+
+test "every way to put up to three strikes on each of five moments" {
+  moments = List.filled_by(9, i => i - 2)
+  for counts in 0..1 << 10 {
+    var times = List<Int>()
+    for time in 0..5 { times.grow_by((counts >> (2 * time)) & 3, time) }
+    for max_error in 0..4 {
+      expect worst_error(fit(times, u32(max_error)), times, moments) <= max_error
+    }
+  }
+}
+
+test "strikes at both ends of time" {
+  max_error = each(u32(0), 1, u32.max_value())
+  (earliest, latest) = (Int.min_value(), Int.max_value())
+  times = [earliest, earliest, earliest + 1, 0, latest - 1, latest, latest]
+  expect worst_error(fit(times, max_error), times, moments_around(times)) <= max_error
+}
+
+test "more strikes in a tick than any slope can climb" {
+  times = List.filled_by(120_000, i => i / 40_000)
+  expect worst_error(fit(times, 8), times, [-1, 0, 1, 2, 3]) <= 8
+}
+
+test "steady strikes take one segment, and the quiet on each side takes another" {
+  gap = each(1, 7, 1_000_000_000)
+  times = List.filled_by(10_000, i => 1_800_000_000_000_000_000 + i * gap)
+  expect fit(times, 4).segments.size == 3
+}
+
+test "each change of pace takes another segment" {
+  var times = List<Int>(), time = 0
+  for gap in [1000, 10, 500, 3] {
+    for _ in 0..1000 {
+      time += gap
+      times.push(time)
+    }
+  }
+
+  expect fit(times, 4).segments.size == 6
+}
+
+test "the error holds at the billionth strike, and far beyond" (timeline: Timeline) {
+  // The fitter starts as if that many had come at the earliest moment.
+  for earlier in [999_999_900, 1 << 32, 1 << 55] {
+    var fitter = Fitter { max_error: 4, count: earlier }
+    times = timeline.times()
+    for time in times { fitter.add(time) }
+    model = fitter.finish()
+    for moment in moments_around(times) {
+      expected = if moment == Int.min_value() { 0 } else { earlier + rank(times, moment) }
+      expect (model.predict(moment) - expected).abs() <= 4
+    }
+  }
+}

@@ -1,0 +1,46 @@
+// Timelines to test with, and the plain answer to a lookup. Nothing here calls the package.
+
+import random
+
+// Strikes whose gaps are random, and under 2^gap_bits ticks. With 0 bits, they share a moment.
+pub data Burst { strikes: u8, gap_bits: GapBits }
+pub type GapBits = Int where 0 <= it <= 62
+pub type Bursts = List<Burst> where it.size <= 8
+pub data Timeline { start: Int, bursts: Bursts, seed: u8 }
+
+// Strikes that would come after the last Int pile up on it.
+pub fn Timeline.times(self) -> List<Int> {
+  var rng = random.new(@seed), times = List<Int>(), time = @start
+  for burst in @bursts {
+    for _ in 0..Int(burst.strikes) {
+      time = time.saturating_add(rng.below(1 << burst.gap_bits))
+      times.push(time)
+    }
+  }
+
+  times
+}
+
+// Each time and its neighbors, the middle of each gap, and both ends of time.
+pub fn moments_around(times: [Int]) -> List<Int> {
+  var moments: List<Int> = [Int.min_value(), 0, Int.max_value()], previous = Int.min_value()
+  for time in times {
+    moments.extend([time.saturating_sub(1), time, time.saturating_add(1), time / 2 + previous / 2])
+    previous = time
+  }
+
+  moments
+}
+
+// A full binary search for the number of times before a moment.
+pub fn rank(times: [Int], moment: Int) -> Int {
+  var low = 0, high = times.size
+  while low < high {
+    middle = (low + high) / 2
+    if times[middle] < moment { low = middle + 1 } else { high = middle }
+  }
+
+  low
+}
+
+expect [0, 1, 2, 5, 6].map(moment => rank([1, 1, 5], moment)) == [0, 0, 2, 2, 3]
