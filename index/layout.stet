@@ -1,0 +1,143 @@
+// The file's layout. Every number is little-endian.
+//
+//   header     7 bytes   "STRIKES"
+//              1         the version, which is 1
+//              4         the size of a record, at least 8
+//              4         the largest error of a prediction
+//              8         the number of records
+//              8         the number of segments, at least 1
+//              4         the CRC-32 of the segments
+//              4         the CRC-32 of the header up to here
+//   segments   8 each    start: a signed moment. They rise, and the first is -2^63
+//              8         position: at most the number of records. They never fall
+//              8         slope: under 2^63, in units of 2^-48 records per tick
+//   records    8 each    a signed timestamp. They never fall
+//              the rest  whatever the caller likes
+//
+// The header and the segments together are the *index*. The header has a checksum of its own, so
+// that a damaged count is told apart from a truncated file.
+
+must not panic
+
+import crc
+
+import ./model { Model, Segment, Slope }
+
+pub const header_size = 40
+const segment_size = 24
+const magic = "STRIKES"
+const version = 1
+
+// A record has to hold its timestamp.
+pub type RecordSize = Int where 8 <= it < 1 << 32
+
+// Why a file was refused.
+pub type Damaged =
+  | not_an_archive
+  | unknown_version(u8)
+  | truncated
+  | trailing_bytes
+  | bad_header
+  | bad_segments
+
+pub Damaged is Shown {
+  fn text(self) -> Text {
+    match self {
+      :not_an_archive => "this isn't an archive of strikes"
+      :unknown_version(found) => "the archive has version {found}, and only {version} is known"
+      :truncated => "the archive is cut short"
+      :trailing_bytes => "there's more data after the archive's last record"
+      :bad_header => "the archive's header is damaged"
+      :bad_segments => "the archive's segments are damaged"
+    }
+  }
+}
+
+pub data Header {
+  record_size: RecordSize,
+  max_error: u32,
+  record_count: Size,
+  segment_count: Size,
+  segments_checksum: u32,
+} where segment_count > 0
+
+pub fn Header.index_size(self) -> Int { header_size + @segment_count * segment_size }
+
+pub fn encode_index(model: Model, record_size: RecordSize) -> List<u8> {
+  var segments = List<u8>()
+  for segment in model.segments {
+    segments.put_le64(u64.wrap(segment.start))
+    segments.put_le64(u64(segment.position))
+    segments.put_le64(u64(segment.slope))
+  }
+
+  var header = copy magic.bytes
+  header.push(version)
+  header.put_le32(u32(record_size))
+  header.put_le32(model.max_error)
+  header.put_le64(u64(model.record_count))
+  header.put_le64(u64(model.segments.size))
+  header.put_le32(crc.crc32(0, segments))
+  header.put_le32(crc.crc32(0, header))
+  header + segments
+}
+
+// Reads the header from a file's first bytes. Its counts are checked against the file's size here,
+// before anything is allocated for them.
+pub fn decode_header(bytes: [u8], file_size: Size) -> Header fails Damaged {
+  claim if succeeds {
+    result.index_size() + result.record_count * result.record_size == file_size
+  }
+
+  if not magic.bytes.starts_with(bytes.first_items(magic.size)) { fail :not_an_archive }
+  if bytes.size < header_size { fail :truncated }
+  if bytes[7] != version { fail :unknown_version(bytes[7]) }
+  if bytes.load_le32(36) != crc.crc32(0, bytes[..36]) { fail :bad_header }
+
+  record_size = RecordSize.of(bytes.load_le32(8)) else fail :bad_header
+  record_count = Size.of(bytes.load_le64(16)) else fail :bad_header
+  segment_count = Size.of(bytes.load_le64(24)) else fail :bad_header
+  if segment_count == 0 { fail :bad_header }
+  header = Header {
+    record_size,
+    max_error: bytes.load_le32(12),
+    record_count,
+    segment_count,
+    segments_checksum: bytes.load_le32(32),
+  }
+
+  full_size = i128(record_count) * record_size + header.index_size()
+  if file_size < full_size { fail :truncated }
+  if file_size > full_size { fail :trailing_bytes }
+  header
+}
+
+// Reads the bytes between the header and the records.
+pub fn decode_model(header: Header, bytes: [u8]) -> Model fails Damaged {
+  require header_size + bytes.size == header.index_size()
+  claim if succeeds { result.record_count == header.record_count }
+
+  if crc.crc32(0, bytes) != header.segments_checksum { fail :bad_segments }
+
+  var segments = List<Segment>()
+  segments.reserve(header.segment_count)
+  for i in 0..header.segment_count {
+    at = i * segment_size
+    segment = Segment {
+      start: Int.wrap(bytes.load_le64(at)),
+      position: Size.of(bytes.load_le64(at + 8)) else fail :bad_segments,
+      slope: Slope.of(bytes.load_le64(at + 16)) else fail :bad_segments,
+    }
+
+    if segment.position > header.record_count { fail :bad_segments }
+    if segments.last() is some(previous) and not follows(segment, previous) { fail :bad_segments }
+    segments.push(segment)
+  }
+
+  if segments[0].start != Int.min_value() { fail :bad_segments }
+  Model { segments, record_count: header.record_count, max_error: header.max_error }
+}
+
+fn follows(segment: Segment, previous: Segment) -> Bool {
+  segment.start > previous.start and segment.position >= previous.position
+}
