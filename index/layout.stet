@@ -22,14 +22,12 @@ must not panic
 import crc
 
 import ./model { Model, Segment, Slope }
+import ./records { RecordSize }
 
 pub const header_size = 40
 const segment_size = 24
 const magic = "STRIKES"
 const version = 1
-
-// A record has to hold its timestamp.
-pub type RecordSize = Int where 8 <= it < 1 << 32
 
 // Why a file was refused.
 pub type Damaged =

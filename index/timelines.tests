@@ -44,3 +44,14 @@ pub fn rank(times: [Int], moment: Int) -> Int {
 }
 
 expect [0, 1, 2, 5, 6].map(moment => rank([1, 1, 5], moment)) == [0, 0, 2, 2, 3]
+
+// A record for each time. The bytes after a timestamp tell apart the records that share it.
+pub fn records_for(times: [Int], record_size: Int) -> List<u8> {
+  var records = List<u8>()
+  for position, time in times {
+    records.put_le64(u64.wrap(time))
+    records.grow_by(record_size - 8, u8.wrap(position))
+  }
+
+  records
+}

@@ -1,0 +1,45 @@
+// Turns a stream of records into the index that goes ahead of them.
+
+import ./fitter { Fitter }
+import ./layout
+import ./records { RecordSize, time_at }
+
+// Why a batch of records was rejected.
+pub type BadRecords =
+  | partial_record
+  | out_of_order(Size)  // The record at this position in the archive is earlier than the last.
+
+pub BadRecords is Shown {
+  fn text(self) -> Text {
+    match self {
+      :partial_record => "the bytes aren't a whole number of records"
+      :out_of_order(position) => "record {position} is earlier than the one before it"
+    }
+  }
+}
+
+pub const default_max_error: u32 = 32
+
+pub type Indexer { record_size: RecordSize, fitter: Fitter }
+
+pub fn Indexer.new(record_size: RecordSize, max_error: u32 = default_max_error) -> Indexer {
+  Indexer { record_size, fitter: Fitter(max_error) }
+}
+
+// Adds any number of whole records. If it fails, it has added none of them.
+pub fn Indexer.add(edit self, batch: [u8]) fails BadRecords {
+  if batch.size % @record_size != 0 { fail :partial_record }
+  count = batch.size / @record_size
+
+  var previous = @fitter.latest
+  for i in 0..count {
+    time = time_at(batch, @record_size, i)
+    if time < previous { fail :out_of_order(@fitter.count + i) }
+    previous = time
+  }
+
+  for i in 0..count { @fitter.add(time_at(batch, @record_size, i)) }
+}
+
+// Returns the index. An archive is these bytes, followed by every record that was added.
+pub fn Indexer.finish(take self) -> List<u8> { layout.encode_index(@fitter.finish(), @record_size) }
