@@ -37,6 +37,7 @@ pub type Damaged =
   | trailing_bytes
   | bad_header
   | bad_segments
+  | wrong_index  // A lookup found that the index doesn't describe the records.
 
 pub Damaged is Shown {
   fn text(self) -> Text {
@@ -47,6 +48,7 @@ pub Damaged is Shown {
       :trailing_bytes => "there's more data after the archive's last record"
       :bad_header => "the archive's header is damaged"
       :bad_segments => "the archive's segments are damaged"
+      :wrong_index => "the archive's index doesn't match its records"
     }
   }
 }

@@ -1,0 +1,73 @@
+// A lookup, apart from fetching its window's bytes. Archives in memory and on disk share it.
+
+must not panic
+
+import ./layout { Damaged }
+import ./model { Model, Window }
+import ./records { RecordSize, count_before, time_at }
+
+// A strike that a lookup found. `record` is all of its bytes, starting with the timestamp.
+pub data Strike { position: Size, time: Int, record: [u8] }
+
+// An archive's index, once it has been read and checked.
+pub type Index {
+  pub readonly record_size: RecordSize,
+  pub readonly size: Size,  // in bytes, so this is where the records start
+  pub readonly file_size: Size,
+  model: Model,
+} where size + i128(model.record_count) * record_size == file_size
+
+// Reads an index from a file of the given size. `fetch` returns the bytes between two offsets.
+pub fn Index.decode<E>(
+  file_size: Size,
+  fetch: fn(Size, Size) -> List<u8> fails E | Damaged,
+) -> Index fails E | Damaged {
+  claim if succeeds { result.file_size == file_size }
+
+  header = layout.decode_header(fetch(0, min(layout.header_size, file_size)), file_size)
+  size = header.index_size()
+  segments = fetch(layout.header_size, size)
+  if layout.header_size + segments.size != size { fail Damaged.truncated }
+  model = layout.decode_model(header, segments)
+  Index { record_size: header.record_size, size, file_size, model }
+}
+
+pub fn Index.record_count(self) -> Size { @model.record_count }
+pub fn Index.segment_count(self) -> Size { @model.segments.size }
+pub fn Index.max_error(self) -> u32 { @model.max_error }
+
+// Predicts how many records come before a moment, to within `max_error`.
+pub fn Index.predict(self, moment: Int) -> Size { @model.predict(moment) }
+
+// The records that a lookup of this moment reads.
+pub fn Index.window(self, moment: Int) -> Window { @model.window(moment) }
+
+// Where in the file the record at a position starts.
+pub fn Index.offset_of(self, position: Size) -> Size {
+  require position <= @record_count()
+
+  @size + position * @record_size
+}
+
+// Finds the first strike at or after a moment, given the bytes of its window.
+pub fn Index.search(self, moment: Int, window: Window, bytes: [u8]) -> Strike? fails Damaged {
+  from bytes
+  require bytes.size == (window.end - window.first) * @record_size
+
+  count = window.end - window.first
+  before = count_before(bytes, @record_size, count, moment)
+
+  // A sound index puts the answer strictly inside the window, except at the archive's two ends.
+  // Checksums can't catch an index that was made for other records, but this does.
+  if before == 0 and window.first > 0 { fail :wrong_index }
+  if before == count {
+    if window.end < @record_count() { fail :wrong_index }
+    return none
+  }
+
+  Strike {
+    position: window.first + before,
+    time: time_at(bytes, @record_size, before),
+    record: bytes[before * @record_size..(before + 1) * @record_size],
+  }
+}
