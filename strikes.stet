@@ -8,10 +8,8 @@ pub module
 import ./index/indexer { default_max_error }
 import ./index/layout
 import ./index/lookup
-import ./index/records
 import ./index/model
-
-pub type Window = model.Window
+import ./index/records
 
 pub type BadRecords = indexer.BadRecords
 pub type Damaged = layout.Damaged
@@ -19,6 +17,7 @@ pub type Index = lookup.Index
 pub type Indexer = indexer.Indexer
 pub type RecordSize = records.RecordSize
 pub type Strike = lookup.Strike
+pub type Window = model.Window
 
 // Makes an archive in memory, from records that lie end to end in time order. Every prediction will
 // be within `max_error` positions.

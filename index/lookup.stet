@@ -7,7 +7,7 @@ import ./model { Model, Window }
 import ./records { RecordSize, count_before, time_at }
 
 // A strike that a lookup found. `record` is all of its bytes, starting with the timestamp.
-pub data Strike { position: Size, time: Int, record: [u8] }
+pub data Strike { position: Size, time: Int, record: List<u8> }
 
 // An archive's index, once it has been read and checked.
 pub type Index {
@@ -51,7 +51,6 @@ pub fn Index.offset_of(self, position: Size) -> Size {
 
 // Finds the first strike at or after a moment, given the bytes of its window.
 pub fn Index.search(self, moment: Int, window: Window, bytes: [u8]) -> Strike? fails Damaged {
-  from bytes
   require bytes.size == (window.end - window.first) * @record_size
 
   count = window.end - window.first
