@@ -2,9 +2,12 @@
 
 pub module
 
+import codec
+import grants
 import io
 
-import ./strikes { Damaged, Index, Strike }
+import ./index/indexer { default_max_error }
+import ./strikes { BadRecords, Damaged, Index, Indexer, RecordSize, Strike }
 
 // An open archive. A lookup makes one read, of its window.
 pub type Reader { pub readonly index: Index, file: io.File }
@@ -32,4 +35,71 @@ pub fn Reader.records(self, first: Size, end: Size) -> List<u8> fails Damaged | 
   // The file may have been cut short since it was opened.
   size = (end - first) * @index.record_size
   @file.read_exact(@index.offset_of(first), size) else fail Damaged.truncated
+}
+
+// Saves an archive of the records that `fill` passes to the function that it's given, in time order
+// and any number at a time. A call of that function that fails has added nothing.
+//
+// The file is replaced all at once, so a failure or a crash never leaves part of an archive. The
+// records wait in a scratch file until the index is known, so the folder needs room for them twice.
+pub fn save<E>(
+  folder: grants.Writable,
+  name: Str,
+  record_size: RecordSize,
+  max_error: u32 = default_max_error,
+  fill: fn(fn([u8]) fails BadRecords | io.Error) fails E | BadRecords | io.Error,
+) fails E | BadRecords | io.Error uses Random, files {
+  save_in_pieces(folder, name, Indexer(record_size, max_error), 1 << 20, fill)
+}
+
+// Writes and copies the records about `piece_size` bytes at a time.
+fn save_in_pieces<E>(
+  folder: grants.Writable,
+  name: Str,
+  empty: Indexer,
+  piece_size: PieceSize,
+  fill: fn(fn([u8]) fails BadRecords | io.Error) fails E | BadRecords | io.Error,
+) fails E | BadRecords | io.Error {
+  scratch_name = "strikes-{codec.hex(Random.bytes(16))}.scratch"
+  folder.with_open(scratch_name, durable: false, file => {
+    // Without a name, its space is freed however the program ends.
+    folder.remove(scratch_name, durable: false)
+
+    var builder = empty, scratch = Scratch { piece_size }
+    fill(batch => {
+      // Whatever can fail comes before any change, so the index and the records stay in step even
+      // if `fill` catches a failure and carries on.
+      if scratch.pending.size >= piece_size { scratch.flush(file) }
+      builder.add(batch)
+      scratch.pending.extend(batch)
+    })
+
+    index = builder.finish()
+    folder.save_with(name, add => {
+      add(index)
+      scratch.read_back(file, add)
+    })
+  })
+}
+
+type PieceSize = Size where it > 0
+
+// The records so far: `written` bytes in a scratch file, and then those that are `pending`.
+type Scratch { piece_size: PieceSize, written: Size = 0, pending: List<u8> = [] }
+
+fn Scratch.flush(edit self, file: grants.File) fails io.Error {
+  file.write_at(@written, @pending)
+  @written += @pending.size
+  @pending.clear()
+}
+
+fn Scratch.read_back(self, file: grants.File, add: fn([u8]) fails io.Error) fails io.Error {
+  var piece = List.filled(min(@piece_size, @written), u8(0))
+  for at in 0..@written by @piece_size {
+    size = min(@piece_size, @written - at)
+    if file.read_at(at, edit piece[..size]) < size { fail file.error(:changed) }
+    add(piece[..size])
+  }
+
+  add(@pending)
 }

@@ -1,4 +1,6 @@
+import sim
 import system { FakeDisk }
+import tasks
 
 import ./index/timelines { Timeline, moments_around, rank, records_for }
 
@@ -53,4 +55,79 @@ test "a file that's cut short after it was opened is refused" {
   io.open_to_write("storm").resize(bytes.size - 1)
   expect reader.find(99 * 99) fails Damaged.truncated
   expect reader.records(98, 100) fails Damaged.truncated
+}
+
+fn save_all(all: [u8], batch_size: Size) {
+  save(grants.writable("."), "storm", 16, add => for batch in all.chunks(batch_size) { add(batch) })
+}
+
+test "a saved file is the archive that encode makes, and nothing else is left" {
+  // The largest is several pieces.
+  all = squares(each(0, 1, 150_000))
+  save_all(all, each(16 * 1000, 1 << 24))
+  expect io.read("storm") == strikes.encode(all, 16)
+  expect io.list_names(".") == ["storm"]
+}
+
+test "records that are out of order leave the old file as it was" {
+  io.save("storm", "old")
+  expect save_all(squares(10) + squares(1), 32) fails BadRecords.out_of_order(10)
+  expect io.read_text("storm") == "old" and io.list_names(".") == ["storm"]
+}
+
+type SensorLost {}
+
+test "the caller's own failure leaves the old file as it was" {
+  io.save("storm", "old")
+  expect save(grants.writable("."), "storm", 16, add => {
+    add(squares(10))
+    fail SensorLost {}
+  }) fails SensorLost {}
+
+  expect io.read_text("storm") == "old" and io.list_names(".") == ["storm"]
+}
+
+test "a caller can carry on after a rejected batch or a failed write" {
+  all = squares(70_000)
+  (most, rest) = (all[..16 * 69_000], all[16 * 69_000..])
+  save(grants.writable("."), "storm", 16, add => {
+    expect add(all[..17]) fails BadRecords.partial_record
+    add(most)
+    Disk.write_at.answer_next(:failed(:full))
+    expect add(rest) fails io.Error { reason: :full, .. }
+    expect add(most) fails BadRecords.out_of_order(69_000)
+    add(rest)
+  })
+
+  expect io.read("storm") == strikes.encode(all, 16)
+}
+
+// Small pieces reach the scratch file with few records, which keeps a simulation's runs short.
+fn save_small(all: [u8]) {
+  save_in_pieces(grants.writable("."), "storm", Indexer(16), 40, add => {
+    for batch in all.chunks(32) { add(batch) }
+  })
+}
+
+test "whatever fails, the file is the old archive or the new one" {
+  (before, after) = (squares(3), squares(9))
+  save_all(before, 16)
+  is_saved = simulate(() => sim.with_crashes(() => {
+    save_small(after) catch _ { return false }
+    true
+  }))
+
+  Disk.restart(Sim.below(9))
+  found = io.read("storm")
+  expect found == strikes.encode(after, 16)
+    or (not is_saved and found == strikes.encode(before, 16))
+}
+
+test "saves at the same time don't mix their records" {
+  versions = [1, 2].map(gap => records_for(List.filled_by(9, i => i * gap), 16))
+  simulate(only: [], () => { _ = tasks.map(versions, all => save_small(all)) })
+
+  found = io.read("storm")
+  expect versions.any(all => found == strikes.encode(all, 16))
+  expect io.list_names(".") == ["storm"]
 }
