@@ -49,14 +49,15 @@ pub fn save<E>(
   max_error: u32 = default_max_error,
   fill: fn(fn([u8]) fails BadRecords | io.Error) fails E | BadRecords | io.Error,
 ) fails E | BadRecords | io.Error uses Random, files {
-  save_in_pieces(folder, name, Indexer(record_size, max_error), 1 << 20, fill)
+  save_in_pieces(folder, name, record_size, max_error, 1 << 20, fill)
 }
 
 // Writes and copies the records about `piece_size` bytes at a time.
 fn save_in_pieces<E>(
   folder: grants.Writable,
   name: Str,
-  empty: Indexer,
+  record_size: RecordSize,
+  max_error: u32,
   piece_size: PieceSize,
   fill: fn(fn([u8]) fails BadRecords | io.Error) fails E | BadRecords | io.Error,
 ) fails E | BadRecords | io.Error {
@@ -65,7 +66,7 @@ fn save_in_pieces<E>(
     // Without a name, its space is freed however the program ends.
     folder.remove(scratch_name, durable: false)
 
-    var builder = empty, scratch = Scratch { piece_size }
+    var builder = Indexer(record_size, max_error), scratch = Scratch { piece_size }
     fill(batch => {
       // Whatever can fail comes before any change, so the index and the records stay in step even
       // if `fill` catches a failure and carries on.

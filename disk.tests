@@ -104,7 +104,7 @@ test "a caller can carry on after a rejected batch or a failed write" {
 
 // Small pieces reach the scratch file with few records, which keeps a simulation's runs short.
 fn save_small(all: [u8]) {
-  save_in_pieces(grants.writable("."), "storm", Indexer(16), 40, add => {
+  save_in_pieces(grants.writable("."), "storm", 16, default_max_error, 40, add => {
     for batch in all.chunks(32) { add(batch) }
   })
 }
