@@ -5,6 +5,9 @@ must not panic
 // A record has to hold its timestamp.
 pub type RecordSize = Int where 8 <= it < 1 << 32
 
+const cache_line = 64
+const max_prefetch = 32 * cache_line
+
 // The timestamp of the record at a position.
 pub fn time_at(records: [u8], record_size: RecordSize, position: Int) -> Int {
   require position >= 0, (i128(position) + 1) * record_size <= records.size
@@ -17,11 +20,21 @@ pub fn count_before(records: [u8], record_size: RecordSize, count: Size, moment:
   require records.size == count * record_size
   claim result <= count
 
-  var low = 0, high = count
-  while low < high {
-    middle = (low + high) / 2
-    if time_at(records, record_size, middle) < moment { low = middle + 1 } else { high = middle }
+  if count == 0 { return 0 }
+
+  // A window is seldom in the cache. Asking for all of a small one at once waits for memory once,
+  // where the search alone would wait at each step.
+  for at in 0..min(records.size, max_prefetch) by cache_line { records.prefetch(at) }
+
+  // The halving has no branch to mispredict.
+  var low = 0, left = count
+  while left > 1 {
+    invariant low >= 0 and left >= 1 and low + left <= count
+
+    half = left / 2
+    low += half * Int(time_at(records, record_size, low + half - 1) < moment)
+    left -= half
   }
 
-  low
+  low + Int(time_at(records, record_size, low) < moment)
 }
