@@ -2,7 +2,7 @@ import sim
 import system { FakeDisk }
 import tasks
 
-import ./index/timelines { Timeline, moments_around, rank, records_for }
+import ./index/timelines { Timeline, binary_search, moments_around, records_for }
 
 with Fs, Disk, FileInfo, FileControl = FakeDisk.new()
 
@@ -19,7 +19,7 @@ test "a lookup in a file agrees with a full binary search" (timeline: Timeline, 
   reader = open_bytes(strikes.encode(all, 10, max_error))
   expect reader.records(0, times.size) == all
   for moment in moments_around(times) {
-    position = rank(times, moment)
+    position = binary_search(times, moment)
     if position == times.size {
       expect reader.find(moment) is none
     } else {

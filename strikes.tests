@@ -1,4 +1,4 @@
-import ./index/timelines { Timeline, moments_around, rank, records_for }
+import ./index/timelines { Timeline, binary_search, moments_around, records_for }
 
 type SmallRecord = Int where 8 <= it <= 40
 
@@ -30,7 +30,7 @@ test "a lookup agrees with a full binary search" (
   archive = Archive.open(bytes)
   expect archive.records(0, times.size) == all
   for moment in moments_around(times) {
-    position = rank(times, moment)
+    position = binary_search(times, moment)
     if position == times.size {
       expect archive.find(moment) is none
     } else {
@@ -68,6 +68,6 @@ test "an index for other records never gives a wrong strike" (real: Timeline, ot
   archive = Archive.open(bytes)
   for moment in moments_around(times) {
     position = position_of(archive, moment) catch :wrong_index { continue }
-    expect (position else count) == rank(times, moment)
+    expect (position else count) == binary_search(times, moment)
   }
 }

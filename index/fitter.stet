@@ -6,7 +6,9 @@
 // that suit every step of the open segment (a "shrinking cone"), and starts a new segment when a
 // step would leave none. Those slopes are the very integers that are stored.
 
-import ./model { Model, Segment, Slope, slope_one, ticks_between }
+import ./model {
+  Model, Segment, Slope, covers_all_time, fits_up_to, height, rank, slope_one, ticks_between,
+}
 
 pub type Fitter {
   max_error: u32,
@@ -17,27 +19,45 @@ pub type Fitter {
   // The segments cover the moments up to this one, which is the latest timestamp.
   pub readonly latest: Int = Int.min_value(),
   pub readonly count: Size = 0,
+  pub readonly times: ProofOnly<List<Int>> = proof_only([]),
 }
+  claim @times.size == @count
+  claim every time in @times { time <= @latest }
+  claim @open.start <= @latest and @open.position <= @count and @open.slope <= @highest_slope
+  claim covers_all_time(@closed + [@open])
+  claim fits_up_to(@closed, @times, @max_error, @open.start - 1)
+  claim every moment in @open.start..=@latest {
+    height(@open, moment) >= rank(@times, moment) - @max_error
+  }
+  claim every moment in @open.start..=@latest {
+    height(Segment { ..@open, slope: @highest_slope }, moment) <= rank(@times, moment) + @max_error
+  }
 
 pub fn Fitter.new(max_error: u32) -> Fitter { Fitter { max_error } }
 
 pub fn Fitter.add(edit self, time: Int) {
   require time >= @latest
+  claim @times == old @times + [time] and @latest == time and @max_error == old @max_error
 
   if time > @latest { @add_step(time) }
   @count += 1
+  @times = proof_only(@times + [time])
 }
 
 pub fn Fitter.finish(take self) -> Model {
+  claim result.record_count == old @count and result.max_error == old @max_error
+  claim fits_up_to(result.segments, old @times, old @max_error, Int.max_value())
+
   // The last step is the moments after every record.
   if @latest < Int.max_value() { @add_step(Int.max_value()) }
-  @closed.push(@open)
-  Model { segments: @closed, record_count: @count, max_error: @max_error }
+  proof closing_fits(@closed, @open, @highest_slope, @times, @max_error, @latest)
+  Model(@closed + [@open], @count, @max_error)
 }
 
 // Covers the moments after `latest` and up to `last`, whose rank is `count`.
 fn Fitter.add_step(edit self, last: Int) {
   require last > @latest
+  claim @latest == last and @times == old @times and @max_error == old @max_error
 
   first = @latest + 1
   rise = @count - @open.position
@@ -60,6 +80,7 @@ fn Fitter.add_step(edit self, last: Int) {
 // It may be too steep to store.
 fn raise_slope(slope: Slope, ticks: u64, rise: Int) -> i128 {
   require ticks > 0
+  claim result >= slope and ticks * result >= rise * slope_one
 
   // Most steps change nothing, and a product shows that far sooner than a quotient would.
   needed = i128(rise) * slope_one
@@ -69,7 +90,34 @@ fn raise_slope(slope: Slope, ticks: u64, rise: Int) -> i128 {
 // Returns the highest slope, from `slope` down, whose rounded rise over `ticks` is at most `rise`.
 fn lower_slope(slope: Slope, ticks: u64, rise: Int) -> Slope {
   require rise >= 0
+  claim result <= slope and ticks * result < (rise + 1) * slope_one
 
   allowed = (i128(rise) + 1) * slope_one - 1
   if i128(ticks) * slope <= allowed { slope } else { Int(allowed / ticks) }
+}
+
+// The open segment is between the two lines of its cone, so it can join the closed ones.
+proof fn closing_fits(
+  closed: [Segment],
+  open: Segment,
+  highest: Slope,
+  times: [Int],
+  max_error: Int,
+  last: Int,
+) {
+  require covers_all_time(closed + [open]), open.slope <= highest
+  require fits_up_to(closed, times, max_error, open.start - 1)
+  require every moment in open.start..=last {
+    height(open, moment) >= rank(times, moment) - max_error
+  }
+
+  require every moment in open.start..=last {
+    height(Segment { ..open, slope: highest }, moment) <= rank(times, moment) + max_error
+  }
+
+  claim fits_up_to(closed + [open], times, max_error, last)
+
+  prove every moment in open.start..=last {
+    height(open, moment) <= height(Segment { ..open, slope: highest }, moment)
+  }
 }

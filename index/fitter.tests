@@ -1,4 +1,4 @@
-import ./timelines { Timeline, moments_around, rank }
+import ./timelines { Timeline, binary_search, moments_around }
 
 fn fit(times: [Int], max_error: u32) -> Model {
   var fitter = Fitter(max_error)
@@ -9,7 +9,7 @@ fn fit(times: [Int], max_error: u32) -> Model {
 fn worst_error(model: Model, times: [Int], moments: [Int]) -> Int {
   var worst = 0
   for moment in moments {
-    worst = max(worst, (model.predict(moment) - rank(times, moment)).abs())
+    worst = max(worst, (model.predict(moment) - binary_search(times, moment)).abs())
   }
 
   worst
@@ -71,7 +71,7 @@ test "the error holds at the billionth strike, and far beyond" (timeline: Timeli
     for time in times { fitter.add(time) }
     model = fitter.finish()
     for moment in moments_around(times) {
-      expected = if moment == Int.min_value() { 0 } else { earlier + rank(times, moment) }
+      expected = if moment == Int.min_value() { 0 } else { earlier + binary_search(times, moment) }
       expect (model.predict(moment) - expected).abs() <= 4
     }
   }

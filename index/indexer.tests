@@ -1,4 +1,4 @@
-import ./timelines { Timeline, moments_around, rank, records_for }
+import ./timelines { Timeline, binary_search, moments_around, records_for }
 
 fn index_of(batch: [u8], record_size: RecordSize, max_error: u32 = 2) -> List<u8> {
   var indexer = Indexer(record_size, max_error)
@@ -18,7 +18,7 @@ test "the error holds for the bytes that are stored" (timeline: Timeline, max_er
   times = timeline.times()
   index = index_of(records_for(times, 11), 11, max_error)
   for moment in moments_around(times) {
-    expect (stored_prediction(index, moment) - rank(times, moment)).abs() <= max_error
+    expect (stored_prediction(index, moment) - binary_search(times, moment)).abs() <= max_error
   }
 }
 

@@ -135,7 +135,7 @@ pub fn decode_model(header: Header, bytes: [u8]) -> Model fails Damaged {
   }
 
   if segments[0].start != Int.min_value() { fail :bad_segments }
-  Model { segments, record_count: header.record_count, max_error: header.max_error }
+  Model(segments, header.record_count, header.max_error)
 }
 
 fn follows(segment: Segment, previous: Segment) -> Bool {

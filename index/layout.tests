@@ -7,7 +7,7 @@ fn sample() -> Model {
     Segment { start: -2, position: 999_999_000, slope: 1 << 47 },
   ]
 
-  Model { segments, record_count: 1_000_000_000, max_error: 32 }
+  Model(segments, 1_000_000_000, 32)
 }
 
 const sample_size = 40 + 2 * 24 + 16_000_000_000

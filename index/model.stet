@@ -29,12 +29,23 @@ pub fn ticks_between(earlier: Int, later: Int) -> u64 {
 // The line's height at a moment, rounded down. The product is under 2^127, so it can't overflow.
 pub fn Segment.height_at(self, moment: Int) -> i128 {
   require @start <= moment
+  claim result == height(self, moment)
 
   @position + i128(ticks_between(@start, moment)) * @slope / slope_one
 }
 
-pub data Model { segments: List<Segment>, record_count: Size, max_error: u32 }
-  where segments.size > 0 and segments[0].start == Int.min_value()
+pub type Model {
+  pub readonly segments: List<Segment>,
+  pub readonly record_count: Size,
+  pub readonly max_error: u32,
+}
+  claim covers_all_time(@segments)
+
+pub fn Model.new(take segments: List<Segment>, record_count: Size, max_error: u32) -> Model {
+  proved require covers_all_time(segments)
+
+  Model { segments, record_count, max_error }
+}
 
 // The positions from `first` up to, but not including, `end`.
 pub data Window { first: Size, end: Size } where first <= end
@@ -42,6 +53,9 @@ pub data Window { first: Size, end: Size } where first <= end
 // Predicts a moment's rank.
 pub fn Model.predict(self, moment: Int) -> Size {
   claim result <= @record_count
+  claim every i in 0..@segments.size {
+    if serves(@segments, i, moment) { result == min(height(@segments[i], moment), @record_count) }
+  }
 
   segment = @segments[@segments.partition_point(each => each.start <= moment) - 1]
 
@@ -58,4 +72,42 @@ pub fn Model.window(self, moment: Int) -> Window {
   predicted = @predict(moment)
   reach = Int(@max_error) + 1
   Window { first: max(predicted - reach, 0), end: min(predicted + reach, @record_count) }
+}
+
+pub spec fn rank(times: [Int], moment: Int) -> Int { times.count(time => time < moment) }
+
+// A line's height in exact arithmetic, rounded down.
+pub spec fn height(segment: Segment, moment: Int) -> Int {
+  segment.position + (moment - segment.start) * segment.slope / slope_one
+}
+
+// Whether the segments start at the earliest moment, and are in order.
+pub spec fn covers_all_time(segments: [Segment]) -> Bool {
+  segments.size > 0 and segments[0].start == Int.min_value() and is_rising(segments)
+}
+
+pub spec fn is_rising(segments: [Segment]) -> Bool {
+  every i in 0..segments.size {
+    every j in 0..i {
+      segments[j].start < segments[i].start and segments[j].position <= segments[i].position
+    }
+  }
+}
+
+// Whether a moment belongs to the segment at `i`.
+pub spec fn serves(segments: [Segment], i: Int, moment: Int) -> Bool {
+  0 <= i < segments.size
+    and segments[i].start <= moment
+    and (i + 1 == segments.size or moment < segments[i + 1].start)
+}
+
+// Whether each moment up to `last` is predicted to within `max_error` by its segment.
+pub spec fn fits_up_to(segments: [Segment], times: [Int], max_error: Int, last: Int) -> Bool {
+  every i in 0..segments.size {
+    every moment in segments[i].start..=last {
+      if serves(segments, i, moment) {
+        -max_error <= height(segments[i], moment) - rank(times, moment) <= max_error
+      }
+    }
+  }
 }

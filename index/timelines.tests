@@ -33,7 +33,7 @@ pub fn moments_around(times: [Int]) -> List<Int> {
 }
 
 // A full binary search for the number of times before a moment.
-pub fn rank(times: [Int], moment: Int) -> Int {
+pub fn binary_search(times: [Int], moment: Int) -> Int {
   var low = 0, high = times.size
   while low < high {
     middle = (low + high) / 2
@@ -43,7 +43,7 @@ pub fn rank(times: [Int], moment: Int) -> Int {
   low
 }
 
-expect [0, 1, 2, 5, 6].map(moment => rank([1, 1, 5], moment)) == [0, 0, 2, 2, 3]
+expect [0, 1, 2, 5, 6].map(moment => binary_search([1, 1, 5], moment)) == [0, 0, 2, 2, 3]
 
 // A record for each time. The bytes after a timestamp tell apart the records that share it.
 pub fn records_for(times: [Int], record_size: Int) -> List<u8> {
