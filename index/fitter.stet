@@ -11,7 +11,7 @@ import ./model {
 }
 
 pub type Fitter {
-  max_error: u32,
+  pub readonly max_error: u32,
   closed: List<Segment> = [],
   // The segment that's being fitted. It has the lowest slope that suits all of its steps.
   open: Segment = Segment { start: Int.min_value(), position: 0, slope: 0 },

@@ -1,8 +1,9 @@
 // Turns a stream of records into the index that goes ahead of them.
 
 import ./fitter { Fitter }
-import ./layout
-import ./records { RecordSize, time_at }
+import ./layout { header_size, segments_in }
+import ./model { covers_all_time, fits_up_to }
+import ./records { RecordSize, time_at, times_in }
 
 // Why a batch of records was rejected.
 pub type BadRecords =
@@ -28,18 +29,47 @@ pub fn Indexer.new(record_size: RecordSize, max_error: u32 = default_max_error) 
 
 // Adds any number of whole records. If it fails, it has added none of them.
 pub fn Indexer.add(edit self, batch: [u8]) fails BadRecords {
+  spec added = times_in(batch, old @record_size)
+
+  claim succeeds == (batch.size % @record_size == 0 and ([old @fitter.latest] + added).is_sorted())
+  claim if succeeds {
+    @fitter.times == old @fitter.times + added
+  } else {
+    identical(self, old self)
+  }
+
+  claim @record_size == old @record_size and @fitter.max_error == old @fitter.max_error
+
   if batch.size % @record_size != 0 { fail :partial_record }
   count = batch.size / @record_size
 
   var previous = @fitter.latest
   for i in 0..count {
+    invariant previous == ([@fitter.latest] + added)[i]
+    invariant ([@fitter.latest] + added[..i]).is_sorted()
+
     time = time_at(batch, @record_size, i)
     if time < previous { fail :out_of_order(@fitter.count + i) }
     previous = time
   }
 
-  for i in 0..count { @fitter.add(time_at(batch, @record_size, i)) }
+  for i in 0..count {
+    invariant @fitter.times == old @fitter.times + added[..i]
+
+    @fitter.add(time_at(batch, @record_size, i))
+  }
 }
 
 // Returns the index. An archive is these bytes, followed by every record that was added.
-pub fn Indexer.finish(take self) -> List<u8> { layout.encode_index(@fitter.finish(), @record_size) }
+pub fn Indexer.finish(take self) -> List<u8> {
+  // The bytes that are stored have a segment for every moment, and it's within the error there.
+  claim result.size >= header_size and covers_all_time(segments_in(result[header_size..]))
+  claim fits_up_to(
+    segments_in(result[header_size..]),
+    old @fitter.times,
+    old @fitter.max_error,
+    Int.max_value(),
+  )
+
+  layout.encode_index(@fitter.finish(), @record_size)
+}

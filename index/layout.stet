@@ -64,8 +64,14 @@ pub data Header {
 pub fn Header.index_size(self) -> Int { header_size + @segment_count * segment_size }
 
 pub fn encode_index(model: Model, record_size: RecordSize) -> List<u8> {
+  claim result.size == header_size + model.segments.size * segment_size
+  claim segments_in(result[header_size..]) == model.segments
+
   var segments = List<u8>()
-  for segment in model.segments {
+  for done, segment in model.segments {
+    invariant segments.size == done * segment_size
+    invariant every i in 0..done { segment_in(segments, i) == model.segments[i] }
+
     segments.put_le64(u64.wrap(segment.start))
     segments.put_le64(u64(segment.position))
     segments.put_le64(u64(segment.slope))
@@ -115,13 +121,20 @@ pub fn decode_header(bytes: [u8], file_size: Size) -> Header fails Damaged {
 // Reads the bytes between the header and the records.
 pub fn decode_model(header: Header, bytes: [u8]) -> Model fails Damaged {
   require header_size + bytes.size == header.index_size()
-  claim if succeeds { result.record_count == header.record_count }
+  claim if succeeds {
+    result.record_count == header.record_count and result.max_error == header.max_error
+  }
+
+  claim if succeeds { result.segments == segments_in(bytes) }
 
   if crc.crc32(0, bytes) != header.segments_checksum { fail :bad_segments }
 
   var segments = List<Segment>()
   segments.reserve(header.segment_count)
   for i in 0..header.segment_count {
+    invariant segments.size == i
+    invariant every j in 0..i { segments[j] == segment_in(bytes, j) }
+
     at = i * segment_size
     segment = Segment {
       start: Int.wrap(bytes.load_le64(at)),
@@ -140,4 +153,18 @@ pub fn decode_model(header: Header, bytes: [u8]) -> Model fails Damaged {
 
 fn follows(segment: Segment, previous: Segment) -> Bool {
   segment.start > previous.start and segment.position >= previous.position
+}
+
+// The segments that these bytes store. A number that's out of range, which no sound index has,
+// counts as 0.
+pub spec fn segments_in(bytes: [u8]) -> [Segment] {
+  range_list(0, bytes.size / segment_size).map(i => segment_in(bytes, i))
+}
+
+spec fn segment_in(bytes: [u8], i: Int) -> Segment {
+  Segment {
+    start: Int.wrap(bytes.le64(24 * i) else 0),
+    position: Size.of(bytes.le64(24 * i + 8) else 0) else 0,
+    slope: Slope.of(bytes.le64(24 * i + 16) else 0) else 0,
+  }
 }

@@ -11,6 +11,7 @@ const max_prefetch = 32 * cache_line
 // The timestamp of the record at a position.
 pub fn time_at(records: [u8], record_size: RecordSize, position: Int) -> Int {
   require position >= 0, (i128(position) + 1) * record_size <= records.size
+  claim result == times_in(records, record_size)[position]
 
   Int.wrap(records.load_le64(position * record_size))
 }
@@ -37,4 +38,9 @@ pub fn count_before(records: [u8], record_size: RecordSize, count: Size, moment:
   }
 
   low + Int(time_at(records, record_size, low) < moment)
+}
+
+// Each whole record's timestamp.
+pub spec fn times_in(records: [u8], record_size: RecordSize) -> [Int] {
+  range_list(0, records.size / record_size).map(i => Int.wrap(records.le64(i * record_size) else 0))
 }
