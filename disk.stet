@@ -7,6 +7,7 @@ import grants
 import io
 
 import ./index/indexer { default_max_error }
+import ./index/layout { decode_header, header_size }
 import ./strikes { BadRecords, Damaged, Index, Indexer, RecordSize, Strike }
 
 // An open archive. A lookup makes one read, of its window.
@@ -14,10 +15,9 @@ pub type Reader { pub readonly index: Index, file: io.File }
 
 // Reads and checks the index, and none of the records.
 pub fn Reader.open(take file: io.File) -> Reader fails Damaged | io.Error uses files.read {
-  index = Index.decode(file.size(), (start, end) => {
-    file.read_exact(start, end - start) else fail Damaged.truncated
-  })
-
+  file_size = file.size()
+  header = decode_header(read_part(file, 0, min(header_size, file_size)), file_size)
+  index = Index.decode(read_part(file, 0, header.index_size()), file_size)
   Reader { index, file }
 }
 
@@ -32,9 +32,12 @@ pub fn Reader.records(self, first: Size, end: Size) -> List<u8> fails Damaged | 
     uses files.read {
   require first <= end <= @index.record_count()
 
-  // The file may have been cut short since it was opened.
-  size = (end - first) * @index.record_size
-  @file.read_exact(@index.offset_of(first), size) else fail Damaged.truncated
+  read_part(@file, @index.offset_of(first), @index.offset_of(end))
+}
+
+// The file may have been cut short since its size was checked.
+fn read_part(file: io.File, start: Size, end: Size) -> List<u8> fails Damaged | io.Error {
+  file.read_exact(start, end - start) else fail Damaged.truncated
 }
 
 // Saves an archive of the records that `fill` passes to the function that it's given, in time order

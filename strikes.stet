@@ -32,7 +32,7 @@ pub fn encode(all: [u8], record_size: RecordSize, max_error: u32 = default_max_e
 pub type Archive { pub readonly index: Index, bytes: [u8] } where bytes.size == index.file_size
 
 pub fn Archive.open(bytes: [u8]) -> Archive fails Damaged {
-  Archive { index: Index.decode(bytes.size, (start, end) => copy bytes[start..end]), bytes }
+  Archive { index: Index.decode(bytes, bytes.size), bytes }
 }
 
 // Returns the first strike at or after a moment, or none if they're all before it.

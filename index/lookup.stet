@@ -17,17 +17,13 @@ pub type Index {
   model: Model,
 } where size + i128(model.record_count) * record_size == file_size
 
-// Reads an index from a file of the given size. `fetch` returns the bytes between two offsets.
-pub fn Index.decode<E>(
-  file_size: Size,
-  fetch: fn(Size, Size) -> List<u8> fails E | Damaged,
-) -> Index fails E | Damaged {
+// Reads the index from a file's first bytes, which may run on into the records.
+pub fn Index.decode(bytes: [u8], file_size: Size) -> Index fails Damaged {
   claim if succeeds { result.file_size == file_size }
 
-  header = layout.decode_header(fetch(0, min(layout.header_size, file_size)), file_size)
+  header = layout.decode_header(bytes, file_size)
   size = header.index_size()
-  segments = fetch(layout.header_size, size)
-  if layout.header_size + segments.size != size { fail Damaged.truncated }
+  segments = bytes.slice(layout.header_size, size) else fail :truncated
   model = layout.decode_model(header, segments)
   Index { record_size: header.record_size, size, file_size, model }
 }
