@@ -8,8 +8,8 @@ pub module
 import ./index/indexer { default_max_error }
 import ./index/layout
 import ./index/lookup
-import ./index/model
-import ./index/records
+import ./index/model { rank }
+import ./index/records { is_first_at_or_after, times_in }
 
 pub type BadRecords = indexer.BadRecords
 pub type Damaged = layout.Damaged
@@ -37,7 +37,32 @@ pub fn Archive.open(bytes: [u8]) -> Archive fails Damaged {
 
 // Returns the first strike at or after a moment, or none if they're all before it.
 pub fn Archive.find(self, moment: Int) -> Strike? fails Damaged {
+  spec all = @bytes[@index.size..]
+  spec times = times_in(all, @index.record_size)
+
+  // Whatever the index says, a lookup never gives the wrong strike.
+  claim if times.is_sorted() and succeeds {
+    match result {
+      none => every time in times { time < moment }
+      some(strike) =>
+        strike.position < times.size and is_first_at_or_after(times, moment, strike.position)
+    }
+  }
+
+  claim if succeeds and result is some(strike) {
+    strike.time == times[strike.position]
+      and strike.record == all.chunk(strike.position, @index.record_size)
+  }
+
+  // It gives an answer whenever the prediction is within the error.
+  claim if times.is_sorted()
+      and (@index.predict(moment) - rank(times, moment)).abs() <= @index.max_error() {
+    succeeds
+  }
+
   window = @index.window(moment)
+  proof records.times_in_part(all, @index.record_size, window.first, window.end)
+  proof if times.is_sorted() { lookup.rank_is_first(times, moment) }
   @index.search(moment, window, @records(window.first, window.end))
 }
 

@@ -3,8 +3,8 @@
 must not panic
 
 import ./layout { Damaged }
-import ./model { Model, Window }
-import ./records { RecordSize, count_before, time_at }
+import ./model { Model, Window, rank }
+import ./records { RecordSize, count_before, is_first_at_or_after, time_at, times_in }
 
 // A strike that a lookup found. `record` is all of its bytes, starting with the timestamp.
 pub data Strike { position: Size, time: Int, record: List<u8> }
@@ -48,6 +48,22 @@ pub fn Index.offset_of(self, position: Size) -> Size {
 // Finds the first strike at or after a moment, given the bytes of its window.
 pub fn Index.search(self, moment: Int, window: Window, bytes: [u8]) -> Strike? fails Damaged {
   require bytes.size == (window.end - window.first) * @record_size
+  spec times = times_in(bytes, @record_size)
+
+  claim if succeeds and result is some(strike) {
+    at = strike.position - window.first
+    0 <= at < times.size
+      and strike.time == times[at]
+      and strike.record == bytes[at * @record_size..(at + 1) * @record_size]
+  }
+
+  claim every at in 0..=times.size {
+    if times.is_sorted() and is_first_at_or_after(times, moment, at) {
+      succeeds
+          == ((at > 0 or window.first == 0) and (at < times.size or window.end >= @record_count()))
+        and if succeeds { (result?.position else window.end) == window.first + at }
+    }
+  }
 
   count = window.end - window.first
   before = count_before(bytes, @record_size, count, moment)
@@ -65,4 +81,11 @@ pub fn Index.search(self, moment: Int, window: Window, bytes: [u8]) -> Strike? f
     time: time_at(bytes, @record_size, before),
     record: bytes[before * @record_size..(before + 1) * @record_size],
   }
+}
+
+pub proof fn rank_is_first(times: [Int], moment: Int) {
+  require times.is_sorted()
+  claim is_first_at_or_after(times, moment, rank(times, moment))
+
+  if times.size > 0 { rank_is_first(times[..times.size - 1], moment) }
 }

@@ -19,7 +19,10 @@ pub fn time_at(records: [u8], record_size: RecordSize, position: Int) -> Int {
 // Returns how many of the `count` records, which are in time order, come before a moment.
 pub fn count_before(records: [u8], record_size: RecordSize, count: Size, moment: Int) -> Size {
   require records.size == count * record_size
+  spec times = times_in(records, record_size)
+
   claim result <= count
+  claim if times.is_sorted() { is_first_at_or_after(times, moment, result) }
 
   if count == 0 { return 0 }
 
@@ -31,6 +34,8 @@ pub fn count_before(records: [u8], record_size: RecordSize, count: Size, moment:
   var low = 0, left = count
   while left > 1 {
     invariant low >= 0 and left >= 1 and low + left <= count
+    invariant low == 0 or times[low - 1] < moment
+    invariant if times.is_sorted() { low + left == count or times[low + left] >= moment }
 
     half = left / 2
     low += half * Int(time_at(records, record_size, low + half - 1) < moment)
@@ -43,4 +48,15 @@ pub fn count_before(records: [u8], record_size: RecordSize, count: Size, moment:
 // Each whole record's timestamp.
 pub spec fn times_in(records: [u8], record_size: RecordSize) -> [Int] {
   range_list(0, records.size / record_size).map(i => Int.wrap(records.le64(i * record_size) else 0))
+}
+
+// Whether a position is that of the first time at or after a moment, or the end if there's none.
+pub spec fn is_first_at_or_after(times: [Int], moment: Int, position: Int) -> Bool {
+  0 <= position <= times.size and every i in 0..times.size { (times[i] < moment) == (i < position) }
+}
+
+pub proof fn times_in_part(records: [u8], record_size: RecordSize, first: Int, end: Int) {
+  require 0 <= first <= end, end * record_size <= records.size
+  claim times_in(records[first * record_size..end * record_size], record_size)
+    == times_in(records, record_size)[first..end]
 }
