@@ -6,9 +6,9 @@
 pub module
 
 import ./index/indexer { default_max_error }
-import ./index/layout
+import ./index/layout { file_size_in, has_header, has_segments, segments_in }
 import ./index/lookup
-import ./index/model { rank }
+import ./index/model { covers_all_time, fits_up_to, rank }
 import ./index/records { is_first_at_or_after, times_in }
 
 pub type BadRecords = indexer.BadRecords
@@ -23,6 +23,12 @@ pub type Window = model.Window
 // be within `max_error` positions.
 pub fn encode(all: [u8], record_size: RecordSize, max_error: u32 = default_max_error) -> List<u8>
     fails BadRecords {
+  claim if succeeds {
+    segments = segments_in(result[layout.header_size..result.size - all.size])
+    covers_all_time(segments)
+      and fits_up_to(segments, times_in(all, record_size), max_error, Int.max_value())
+  }
+
   var builder = Indexer(record_size, max_error)
   builder.add(all)
   builder.finish() + all
@@ -31,7 +37,12 @@ pub fn encode(all: [u8], record_size: RecordSize, max_error: u32 = default_max_e
 // An archive whose bytes are in memory. It borrows them.
 pub type Archive { pub readonly index: Index, bytes: [u8] } where bytes.size == index.file_size
 
+// Reads and checks the index, and none of the records.
 pub fn Archive.open(bytes: [u8]) -> Archive fails Damaged {
+  claim never panics
+  claim succeeds
+    == (has_header(bytes) and has_segments(bytes) and bytes.size == file_size_in(bytes))
+
   Archive { index: Index.decode(bytes, bytes.size), bytes }
 }
 
@@ -39,6 +50,8 @@ pub fn Archive.open(bytes: [u8]) -> Archive fails Damaged {
 pub fn Archive.find(self, moment: Int) -> Strike? fails Damaged {
   spec all = @bytes[@index.size..]
   spec times = times_in(all, @index.record_size)
+
+  claim never panics
 
   // Whatever the index says, a lookup never gives the wrong strike.
   claim if times.is_sorted() and succeeds {

@@ -26,6 +26,7 @@ pub type Fitter {
   claim @open.start <= @latest and @open.position <= @count and @open.slope <= @highest_slope
   claim covers_all_time(@closed + [@open])
   claim fits_up_to(@closed, @times, @max_error, @open.start - 1)
+  // The cone's lowest line is never too low, and its highest is never too high.
   claim every moment in @open.start..=@latest {
     height(@open, moment) >= rank(@times, moment) - @max_error
   }

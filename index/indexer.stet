@@ -1,7 +1,7 @@
 // Turns a stream of records into the index that goes ahead of them.
 
 import ./fitter { Fitter }
-import ./layout { header_size, segments_in }
+import ./layout { header_size, is_index, segments_in }
 import ./model { covers_all_time, fits_up_to }
 import ./records { RecordSize, time_at, times_in }
 
@@ -62,6 +62,8 @@ pub fn Indexer.add(edit self, batch: [u8]) fails BadRecords {
 
 // Returns the index. An archive is these bytes, followed by every record that was added.
 pub fn Indexer.finish(take self) -> List<u8> {
+  claim is_index(result, old @record_size, old @fitter.max_error, (old @fitter.times).size)
+
   // The bytes that are stored have a segment for every moment, and it's within the error there.
   claim result.size >= header_size and covers_all_time(segments_in(result[header_size..]))
   claim fits_up_to(

@@ -21,7 +21,7 @@ must not panic
 
 import crc
 
-import ./model { Model, Segment, Slope }
+import ./model { Model, Segment, Slope, covers_all_time, is_rising }
 import ./records { RecordSize }
 
 pub const header_size = 40
@@ -66,11 +66,13 @@ pub fn Header.index_size(self) -> Int { header_size + @segment_count * segment_s
 pub fn encode_index(model: Model, record_size: RecordSize) -> List<u8> {
   claim result.size == header_size + model.segments.size * segment_size
   claim segments_in(result[header_size..]) == model.segments
+  claim is_index(result, record_size, model.max_error, model.record_count)
 
   var segments = List<u8>()
   for done, segment in model.segments {
     invariant segments.size == done * segment_size
     invariant every i in 0..done { segment_in(segments, i) == model.segments[i] }
+    invariant every i in 0..done { is_possible(segments, i, model.record_count) }
 
     segments.put_le64(u64.wrap(segment.start))
     segments.put_le64(u64(segment.position))
@@ -91,8 +93,13 @@ pub fn encode_index(model: Model, record_size: RecordSize) -> List<u8> {
 // Reads the header from a file's first bytes. Its counts are checked against the file's size here,
 // before anything is allocated for them.
 pub fn decode_header(bytes: [u8], file_size: Size) -> Header fails Damaged {
+  claim succeeds == (has_header(bytes) and file_size == file_size_in(bytes))
   claim if succeeds {
-    result.index_size() + result.record_count * result.record_size == file_size
+    result.record_size == bytes.load_le32(8)
+      and result.max_error == bytes.load_le32(12)
+      and result.record_count == bytes.load_le64(16)
+      and result.segment_count == bytes.load_le64(24)
+      and result.segments_checksum == bytes.load_le32(32)
   }
 
   if not magic.bytes.starts_with(bytes.first_items(magic.size)) { fail :not_an_archive }
@@ -126,6 +133,9 @@ pub fn decode_model(header: Header, bytes: [u8]) -> Model fails Damaged {
   }
 
   claim if succeeds { result.segments == segments_in(bytes) }
+  claim succeeds
+    == (crc.crc32(0, bytes) == header.segments_checksum
+      and are_possible(bytes, header.record_count))
 
   if crc.crc32(0, bytes) != header.segments_checksum { fail :bad_segments }
 
@@ -135,7 +145,11 @@ pub fn decode_model(header: Header, bytes: [u8]) -> Model fails Damaged {
     invariant segments.size == i
     invariant every j in 0..i { segments[j] == segment_in(bytes, j) }
 
+    invariant every j in 0..i { is_possible(bytes, j, header.record_count) }
+    invariant is_rising(segments)
+
     at = i * segment_size
+    prove segments_in(bytes)[i] == segment_in(bytes, i)
     segment = Segment {
       start: Int.wrap(bytes.load_le64(at)),
       position: Size.of(bytes.load_le64(at + 8)) else fail :bad_segments,
@@ -153,6 +167,50 @@ pub fn decode_model(header: Header, bytes: [u8]) -> Model fails Damaged {
 
 fn follows(segment: Segment, previous: Segment) -> Bool {
   segment.start > previous.start and segment.position >= previous.position
+}
+
+// Whether the bytes are exactly a sound index, with these numbers in its header.
+pub spec fn is_index(bytes: [u8], record_size: Int, max_error: Int, record_count: Int) -> Bool {
+  has_header(bytes)
+    and bytes.size == index_size_in(bytes)
+    and bytes.load_le32(8) == record_size
+    and bytes.load_le32(12) == max_error
+    and bytes.load_le64(16) == record_count
+    and has_segments(bytes)
+}
+
+// Whether the bytes start with a possible header that matches its checksum.
+pub spec fn has_header(bytes: [u8]) -> Bool {
+  bytes.size >= 40
+    and bytes[..7] == magic.bytes
+    and bytes[7] == version
+    and bytes.load_le32(36) == crc.crc32(0, bytes[..36])
+    and bytes.load_le32(8) >= 8
+    and bytes.load_le64(16) <= 1 << 56
+    and 1 <= bytes.load_le64(24) <= 1 << 56
+}
+
+// Whether the header is followed by possible segments that match their checksum.
+pub spec fn has_segments(bytes: [u8]) -> Bool {
+  end = index_size_in(bytes)
+  40 <= end <= bytes.size
+    and bytes.load_le32(32) == crc.crc32(0, bytes[40..end])
+    and are_possible(bytes[40..end], bytes.load_le64(16))
+}
+
+pub spec fn index_size_in(bytes: [u8]) -> Int { 40 + 24 * Int(bytes.le64(24) else 0) }
+
+pub spec fn file_size_in(bytes: [u8]) -> Int {
+  index_size_in(bytes) + Int(bytes.le64(16) else 0) * Int(bytes.le32(8) else 0)
+}
+
+spec fn are_possible(bytes: [u8], record_count: Int) -> Bool {
+  covers_all_time(segments_in(bytes))
+    and every i in 0..bytes.size / 24 { is_possible(bytes, i, record_count) }
+}
+
+spec fn is_possible(bytes: [u8], i: Int, record_count: Int) -> Bool {
+  (bytes.le64(24 * i + 8) else 0) <= record_count and (bytes.le64(24 * i + 16) else 0) < 1 << 63
 }
 
 // The segments that these bytes store. A number that's out of range, which no sound index has,

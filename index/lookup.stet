@@ -2,7 +2,7 @@
 
 must not panic
 
-import ./layout { Damaged }
+import ./layout { Damaged, file_size_in, has_header, has_segments }
 import ./model { Model, Window, rank }
 import ./records { RecordSize, count_before, is_first_at_or_after, time_at, times_in }
 
@@ -19,6 +19,7 @@ pub type Index {
 
 // Reads the index from a file's first bytes, which may run on into the records.
 pub fn Index.decode(bytes: [u8], file_size: Size) -> Index fails Damaged {
+  claim succeeds == (has_header(bytes) and has_segments(bytes) and file_size == file_size_in(bytes))
   claim if succeeds { result.file_size == file_size }
 
   header = layout.decode_header(bytes, file_size)

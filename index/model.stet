@@ -40,9 +40,11 @@ pub type Model {
   pub readonly max_error: u32,
 }
   claim covers_all_time(@segments)
+  claim every segment in @segments { segment.position <= @record_count }
 
 pub fn Model.new(take segments: List<Segment>, record_count: Size, max_error: u32) -> Model {
   proved require covers_all_time(segments)
+  proved require every segment in segments { segment.position <= record_count }
 
   Model { segments, record_count, max_error }
 }
