@@ -67,6 +67,9 @@ pub fn Archive.find(self, moment: Int) -> Strike? fails Damaged {
       and strike.record == all.chunk(strike.position, @index.record_size)
   }
 
+  // Even records that are out of order never give a strike from before the moment.
+  claim if succeeds and result is some(strike) { strike.time >= moment }
+
   // It gives an answer whenever the prediction is within the error.
   claim if times.is_sorted()
       and (@index.predict(moment) - rank(times, moment)).abs() <= @index.max_error() {

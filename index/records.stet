@@ -22,6 +22,7 @@ pub fn count_before(records: [u8], record_size: RecordSize, count: Size, moment:
   spec times = times_in(records, record_size)
 
   claim result <= count
+  claim result == count or times[result] >= moment
   claim if times.is_sorted() { is_first_at_or_after(times, moment, result) }
 
   if count == 0 { return 0 }
@@ -35,7 +36,9 @@ pub fn count_before(records: [u8], record_size: RecordSize, count: Size, moment:
   while left > 1 {
     invariant low >= 0 and left >= 1 and low + left <= count
     invariant low == 0 or times[low - 1] < moment
-    invariant if times.is_sorted() { low + left == count or times[low + left] >= moment }
+    invariant low + left == count
+      or times[low + left - 1] >= moment
+      or (left > 1 and times[low + left - 2] >= moment)
 
     half = left / 2
     low += half * Int(time_at(records, record_size, low + half - 1) < moment)
