@@ -19,6 +19,9 @@ pub fn round_trip(all: [u8], record_size: RecordSize, max_error: u32, moment: In
 
   bytes = encode(all, record_size, max_error)
   archive = Archive.open(bytes)
+
+  // The opened archive has the same records, and the index that was fitted to them.
+  prove bytes[archive.index.size..] == all and archive.index.record_size == record_size
   prove (archive.index.predict(moment) - rank(times, moment)).abs() <= max_error
   archive.find(moment)
 }

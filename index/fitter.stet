@@ -118,6 +118,7 @@ proof fn closing_fits(
 
   claim fits_up_to(closed + [open], times, max_error, last)
 
+  // The lowest line is under the highest, so it's never too high either.
   prove every moment in open.start..=last {
     height(open, moment) <= height(Segment { ..open, slope: highest }, moment)
   }

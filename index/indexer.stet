@@ -53,11 +53,7 @@ pub fn Indexer.add(edit self, batch: [u8]) fails BadRecords {
     previous = time
   }
 
-  for i in 0..count {
-    invariant @fitter.times == old @fitter.times + added[..i]
-
-    @fitter.add(time_at(batch, @record_size, i))
-  }
+  for i in 0..count { @fitter.add(time_at(batch, @record_size, i)) }
 }
 
 // Returns the index. An archive is these bytes, followed by every record that was added.
