@@ -2,7 +2,7 @@
 
 must not panic
 
-import ./layout { Damaged, file_size_in, has_header, has_segments }
+import ./layout { Damaged, file_size_in, has_header, has_segments, index_size_in, segments_in }
 import ./model { Model, Window, rank }
 import ./records { RecordSize, count_before, is_first_at_or_after, time_at, times_in }
 
@@ -20,7 +20,13 @@ pub type Index {
 // Reads the index from a file's first bytes, which may run on into the records.
 pub fn Index.decode(bytes: [u8], file_size: Size) -> Index fails Damaged {
   claim succeeds == (has_header(bytes) and has_segments(bytes) and file_size == file_size_in(bytes))
-  claim if succeeds { result.file_size == file_size }
+  claim if succeeds {
+    result.file_size == file_size and result.size == index_size_in(bytes)
+  }
+
+  claim if succeeds {
+    result.model.segments == segments_in(bytes[layout.header_size..result.size])
+  }
 
   header = layout.decode_header(bytes, file_size)
   size = header.index_size()
