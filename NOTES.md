@@ -11,3 +11,12 @@
 4. A truncated file or a damaged index is refused. It never gives me a wrong strike, and never crashes my program.
 5. The archive holds exactly the records that I gave it. If they're out of order, or the save fails, I'm told, and my old file is still whole.
 6. A billion strikes fit, at any timestamps, and I don't need the memory to hold them.
+
+## Other rules
+- Of several strikes that share a moment, a lookup finds the one that was added first.
+- An archive may be empty, and then every lookup finds none.
+- The error may be 0, and is 32 if the caller doesn't choose one.
+- A batch that's rejected adds none of its records, and the caller may carry on with another.
+- A file with bytes after its last record is refused, as is one of an unknown version.
+- A save replaces any file of that name. A new file gets the permissions of the caller's `grants.writable`, which by default make it private.
+- A crash in a save's first instant may leave an empty `strikes-….scratch` file, which is safe to delete.
