@@ -66,7 +66,7 @@ These hold for any number of records and any timestamps, as long as memory lasts
 - For every moment, the segments as they're stored predict its position to within `max_error`, after rounding. That's so however the records were batched.
 - A lookup's window has at most `2 * max_error + 2` records.
 - An archive in memory opens exactly when its header and segments are possible and match their CRC-32s, and it has the size that its header gives. So one that's cut short never opens.
-- No bytes can make `Archive.open` or `Archive.find` panic.
+- No bytes can make `Archive.open` or `Archive.find` panic or loop forever.
 
 ## What's checked on every lookup
 An index can have good checksums and still not describe its records. Each lookup checks its answer against the edges of its window, and fails with `:wrong_index` if they don't confirm it. It's proved that, with this check, no index can make `Archive.find` give a wrong answer about records that are in order.

@@ -45,6 +45,7 @@ pub type Archive { pub readonly index: Index, bytes: [u8] } where bytes.size == 
 // Reads and checks the index, and none of the records.
 pub fn Archive.open(bytes: [u8]) -> Archive fails Damaged {
   claim never panics
+  claim terminates
   claim succeeds
     == (has_header(bytes) and has_segments(bytes) and bytes.size == file_size_in(bytes))
 
@@ -57,6 +58,7 @@ pub fn Archive.find(self, moment: Int) -> Strike? fails Damaged {
   spec times = times_in(all, @index.record_size)
 
   claim never panics
+  claim terminates
 
   // Whatever the index says, a lookup never gives the wrong strike.
   claim if times.is_sorted() and succeeds {
