@@ -9,6 +9,8 @@
 
 must not panic
 
+import ./guide { Guide }
+
 // A slope counts records per tick in units of 2^-48. That's fine enough for a segment to span days
 // of nanoseconds, and leaves room for 32,767 records in each tick. Data outside that range only
 // takes more segments.
@@ -38,6 +40,7 @@ pub type Model {
   pub readonly segments: List<Segment>,
   pub readonly record_count: Size,
   pub readonly max_error: u32,
+  guide: Guide,
 }
   claim covers_all_time(@segments)
   claim every segment in @segments { segment.position <= @record_count }
@@ -46,7 +49,8 @@ pub fn Model.new(take segments: List<Segment>, record_count: Size, max_error: u3
   proved require covers_all_time(segments)
   proved require every segment in segments { segment.position <= record_count }
 
-  Model { segments, record_count, max_error }
+  guide = Guide(segments)
+  Model { segments, record_count, max_error, guide }
 }
 
 // The positions from `first` up to, but not including, `end`.
@@ -55,11 +59,11 @@ pub data Window { first: Size, end: Size } where first <= end
 // Predicts a moment's rank.
 pub fn Model.predict(self, moment: Int) -> Size {
   claim result <= @record_count
-  claim every i in 0..@segments.size {
+  tested claim every i in 0..@segments.size {
     if serves(@segments, i, moment) { result == min(height(@segments[i], moment), @record_count) }
   }
 
-  segment = @segments[@segments.partition_point(each => each.start <= moment) - 1]
+  segment = @segments[@guide.find(@segments, moment)]
 
   // No rank is above the count, so stopping there only brings a prediction closer.
   Int(min(segment.height_at(moment), i128(@record_count)))

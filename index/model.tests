@@ -9,7 +9,7 @@ fn sample() -> Model {
     Segment { start: 1000, position: 230, slope: 0 },
   ]
 
-  Model { segments, record_count: 230, max_error: 5 }
+  Model(segments, record_count: 230, max_error: 5)
 }
 
 test "a prediction comes from the moment's own segment, and is rounded down" {
@@ -30,6 +30,6 @@ test "a window reaches one record past the error, and stays inside the records" 
 
 test "the steepest line over the longest time doesn't overflow" {
   steepest = Segment { start: earliest, position: 1 << 56, slope: latest }
-  model = Model { segments: [steepest], record_count: 1 << 56, max_error: u32.max_value() }
+  model = Model([steepest], record_count: 1 << 56, max_error: u32.max_value())
   expect model.predict(latest) == 1 << 56
 }
