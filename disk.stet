@@ -52,7 +52,7 @@ pub fn save<E>(
   max_error: u32 = default_max_error,
   fill: fn(fn([u8]) fails BadRecords | io.Error) fails E | BadRecords | io.Error,
 ) fails E | BadRecords | io.Error uses Random, files {
-  save_in_pieces(folder, name, record_size, max_error, 1 << 20, fill)
+  save_in_pieces(folder, name, record_size, max_error, default_piece_size, fill)
 }
 
 // Writes and copies the records about `piece_size` bytes at a time.
@@ -79,14 +79,14 @@ fn save_in_pieces<E>(
     })
 
     index = builder.finish()
-    folder.save_with(name, add => {
-      add(index)
-      scratch.read_back(file, add)
-    })
+    folder.save_with(name, add => scratch.copy_behind(index, file, add))
   })
 }
 
 type PieceSize = Size where it > 0
+
+// A piece stays in the processor's cache between its read and its write.
+const default_piece_size = 1 << 18
 
 // The records so far: `written` bytes in a scratch file, and then those that are `pending`.
 type Scratch { piece_size: PieceSize, written: Size = 0, pending: List<u8> = [] }
@@ -97,13 +97,29 @@ fn Scratch.flush(edit self, file: grants.File) fails io.Error {
   @pending.clear()
 }
 
-fn Scratch.read_back(self, file: grants.File, add: fn([u8]) fails io.Error) fails io.Error {
-  var piece = List.filled(min(@piece_size, @written), u8(0))
-  for at in 0..@written by @piece_size {
-    size = min(@piece_size, @written - at)
-    if file.read_at(at, edit piece[..size]) < size { fail file.error(:changed) }
-    add(piece[..size])
-  }
+// Passes `add` the index and then the records, in pieces that start at multiples of the piece size.
+// The system can then cache each piece as one block, which it finds far sooner for a lookup than it
+// would one of many small ones.
+fn Scratch.copy_behind(self, index: [u8], file: grants.File, add: fn([u8]) fails io.Error)
+    fails io.Error {
+  pending_at = index.size + @written
+  total = pending_at + @pending.size
+  var buffer = List.filled(min(@piece_size, total), u8(0))
+  for at in 0..total by @piece_size {
+    edit piece = buffer[..min(@piece_size, total - at)]
 
-  add(@pending)
+    // The piece has some of the index, then of the scratch file, and then of what's pending.
+    first = (index.size - at).clamp(0, piece.size)
+    end = (pending_at - at).clamp(first, piece.size)
+    if first > 0 { piece[..first].copy_from(index[at..at + first]) }
+    if first < end and file.read_at(at + first - index.size, edit piece[first..end]) < end - first {
+      fail file.error(:changed)
+    }
+
+    if end < piece.size {
+      piece[end..].copy_from(@pending[at + end - pending_at..][..piece.size - end])
+    }
+
+    add(piece)
+  }
 }

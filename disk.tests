@@ -69,6 +69,15 @@ test "a saved file is the archive that encode makes, and nothing else is left" {
   expect io.list_names(".") == ["storm"]
 }
 
+test "the pieces may end anywhere in the index or the records" {
+  all = squares(20)
+  save_in_pieces(grants.writable("."), "storm", 16, 1, each(1, 7, 16, 40, 100, 300, 999), add => {
+    for batch in all.chunks(48) { add(batch) }
+  })
+
+  expect io.read("storm") == strikes.encode(all, 16, 1)
+}
+
 test "records that are out of order leave the old file as it was" {
   io.save("storm", "old")
   expect save_all(squares(10) + squares(1), 32) fails BadRecords.out_of_order(10)
