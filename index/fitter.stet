@@ -5,10 +5,17 @@
 // enough at the step's start and low enough at its end. So the fitter keeps the range of slopes
 // that suit every step of the open segment (a "shrinking cone"), and starts a new segment when a
 // step would leave none. Those slopes are the very integers that are stored.
+//
+// The cone only ever narrows. So of a short *run* of steps, just two matter: the one that needs the
+// steepest slope, and the one that allows the gentlest. Finding those takes no branch or division.
 
 import ./model {
   Model, Segment, Slope, covers_all_time, fits_up_to, height, rank, slope_one, ticks_between,
 }
+import ./records { RecordSize, time_at, times_in }
+
+// A longer run has less to do for each record, but more to do again when a segment ends in it.
+const run_size = 32
 
 pub type Fitter {
   pub readonly max_error: u32,
@@ -44,6 +51,62 @@ pub fn Fitter.add(edit self, time: Int) {
   @count += 1
   @times = proof_only(@times + [time])
 }
+
+// Does what `add` would for each of these records, which are in time order.
+pub fn Fitter.add_all(edit self, records: [u8], record_size: RecordSize) {
+  require records.size % record_size == 0
+
+  for run in records.chunks(run_size * record_size) {
+    if not @extend_open(run, record_size) {
+      for i in 0..run.size / record_size { @add(time_at(run, record_size, i)) }
+    }
+  }
+}
+
+// A slope, as a fraction that hasn't been rounded.
+data Gradient { rise: Int, ticks: Int }
+
+// Adds a run of records to the open segment. Returns false, and changes nothing, if they don't all
+// fit there, or if comparing their gradients would take more than 64 bits.
+fn Fitter.extend_open(edit self, run: [u8], record_size: RecordSize) -> Bool {
+  count = run.size / record_size
+  last = time_at(run, record_size, count - 1)
+  first_rise = @count - @open.position
+  top = first_rise + count + @max_error
+  if (i128(ticks_between(@open.start, last)) + 1) * top > Int.max_value() { return false }
+
+  // Each slope has to be at least `needed`, and under `limit`.
+  var needed = Gradient { rise: 0, ticks: 1 }
+  var limit = Gradient { rise: top, ticks: last - @open.start }
+  var previous = @latest - @open.start
+  for i in 0..count {
+    ticks = time_at(run, record_size, i) - @open.start
+
+    // A record that shares a moment adds no step. Its limit is looser than one that's been applied.
+    low = Gradient {
+      rise: if ticks > previous { first_rise + i - @max_error } else { 0 },
+      ticks: previous + 1,
+    }
+
+    high = Gradient { rise: first_rise + i + @max_error + 1, ticks }
+    if is_steeper(low, needed) { needed = low }
+    if is_steeper(limit, high) { limit = high }
+    previous = ticks
+  }
+
+  lowest = raise_slope(@open.slope, u64(needed.ticks), needed.rise)
+  highest = lower_slope(@highest_slope, u64(limit.ticks), limit.rise - 1)
+  if lowest > highest { return false }
+
+  @open.slope = Int(lowest)
+  @highest_slope = highest
+  @latest = last
+  @count += count
+  @times = proof_only(@times + times_in(run, record_size))
+  true
+}
+
+inline fn is_steeper(a: Gradient, b: Gradient) -> Bool { a.rise * b.ticks > b.rise * a.ticks }
 
 pub fn Fitter.finish(take self) -> Model {
   claim result.record_count == old @count and result.max_error == old @max_error

@@ -1,9 +1,19 @@
-import ./timelines { Timeline, binary_search, moments_around }
+import ./timelines { Timeline, binary_search, moments_around, records_for }
 
-fn fit(times: [Int], max_error: u32) -> Model {
+// The plain version, which takes one step at a time.
+fn plain_fit(times: [Int], max_error: u32) -> Model {
   var fitter = Fitter(max_error)
   for time in times { fitter.add(time) }
   fitter.finish()
+}
+
+// Every test that fits also checks that runs give exactly the plain version's segments.
+fn fit(times: [Int], max_error: u32) -> Model {
+  var fitter = Fitter(max_error)
+  fitter.add_all(records_for(times, 9), 9)
+  model = fitter.finish()
+  expect model == plain_fit(times, max_error)
+  model
 }
 
 fn worst_error(model: Model, times: [Int], moments: [Int]) -> Int {
@@ -40,6 +50,21 @@ test "strikes at both ends of time" {
   expect worst_error(fit(times, max_error), times, moments_around(times)) <= max_error
 }
 
+test "a run may end among strikes that share a moment, just before a lull" {
+  for count in run_size..4 * run_size {
+    times = List.filled_by(count, i => i / 5 * 10) + [1 << 30]
+    expect worst_error(fit(times, 6), times, moments_around(times)) <= 6
+  }
+}
+
+test "gradients on both sides of what 64 bits can compare" {
+  max_error = each(u32(0), 3, u32.max_value())
+  for bits in 20..57 {
+    times = List.filled_by(100, i => Int.min_value() + (i << bits) + i % 3)
+    expect worst_error(fit(times, max_error), times, moments_around(times)) <= max_error
+  }
+}
+
 test "more strikes in a tick than any slope can climb" {
   times = List.filled_by(120_000, i => i / 40_000)
   expect worst_error(fit(times, 8), times, [-1, 0, 1, 2, 3]) <= 8
@@ -68,7 +93,7 @@ test "the error holds at the billionth strike, and far beyond" (timeline: Timeli
   for earlier in [999_999_900, 1 << 32, 1 << 55] {
     var fitter = Fitter { max_error: 4, count: earlier }
     times = timeline.times()
-    for time in times { fitter.add(time) }
+    fitter.add_all(records_for(times, 8), 8)
     model = fitter.finish()
     for moment in moments_around(times) {
       expected = if moment == Int.min_value() { 0 } else { earlier + binary_search(times, moment) }

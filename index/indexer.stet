@@ -53,7 +53,7 @@ pub fn Indexer.add(edit self, batch: [u8]) fails BadRecords {
     previous = time
   }
 
-  for i in 0..count { @fitter.add(time_at(batch, @record_size, i)) }
+  @fitter.add_all(batch, @record_size)
 }
 
 // Returns the index. An archive is these bytes, followed by every record that was added.
