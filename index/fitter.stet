@@ -9,6 +9,8 @@
 // The cone only ever narrows. So of a short *run* of steps, just two matter: the one that needs the
 // steepest slope, and the one that allows the gentlest. Finding those takes no branch or division.
 
+import parallel
+
 import ./model {
   Model, Segment, Slope, covers_all_time, fits_up_to, height, rank, slope_one, ticks_between,
 }
@@ -16,6 +18,12 @@ import ./records { RecordSize, time_at, times_in }
 
 // A longer run has less to do for each record, but more to do again when a segment ends in it.
 const run_size = 32
+
+// How many records a core fits at a time. It's enough for a guess to be of use, even if segments
+// are thousands of records long.
+type PartSize = Int where 1 <= it <= default_part_size
+
+const default_part_size = 1 << 18
 
 pub type Fitter {
   pub readonly max_error: u32,
@@ -54,6 +62,61 @@ pub fn Fitter.add(edit self, time: Int) {
 
 // Does what `add` would for each of these records, which are in time order.
 pub fn Fitter.add_all(edit self, records: [u8], record_size: RecordSize) {
+  require records.size % record_size == 0
+
+  @add_in_parts(records, record_size, default_part_size)
+}
+
+// Fits the records in parts of `part_size`, on several cores.
+//
+// A part's fit has to guess at the segment that's open when the part begins. But a new segment
+// depends on nothing before it, so once the guess and the true fit start the same one, they agree
+// from there on. That seldom takes more than a few segments. If it never happens, the guess is just
+// wasted.
+fn Fitter.add_in_parts(edit self, records: [u8], record_size: RecordSize, part_size: PartSize) {
+  require records.size % record_size == 0
+
+  part_bytes = part_size * record_size
+  if records.size < 2 * part_bytes {
+    @add_runs(records, record_size)
+    return
+  }
+
+  (max_error, count) = (@max_error, @count)
+  guesses = parallel.filled_by(records.size.ceil_div(part_bytes), i => {
+    // The guess is that all the earlier records came at the earliest moment.
+    var guess = Fitter { max_error, count: count + i * part_size }
+    guess.add_runs(records.chunk_up_to(i, part_bytes), record_size)
+    guess
+  })
+
+  for i, guess in take guesses {
+    @catch_up(guess, records.chunk_up_to(i, part_bytes), record_size)
+  }
+}
+
+// Adds the records that `guess` has fitted, and takes its segments as soon as the two agree.
+fn Fitter.catch_up(edit self, guess: Fitter, records: [u8], record_size: RecordSize) {
+  require records.size % record_size == 0
+
+  closed_before = @closed.size
+  var next = 0
+  for run in records.chunks(run_size * record_size) {
+    @add_runs(run, record_size)
+    while next < guess.closed.size and guess.closed[next].start < @open.start { next += 1 }
+    theirs = guess.closed.get(next) else guess.open
+    if @closed.size > closed_before
+        and theirs.start == @open.start
+        and theirs.position == @open.position {
+      @closed.extend(guess.closed[next..])
+      (@open, @highest_slope) = (guess.open, guess.highest_slope)
+      (@latest, @count) = (guess.latest, guess.count)
+      return
+    }
+  }
+}
+
+fn Fitter.add_runs(edit self, records: [u8], record_size: RecordSize) {
   require records.size % record_size == 0
 
   for run in records.chunks(run_size * record_size) {

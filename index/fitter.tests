@@ -7,10 +7,10 @@ fn plain_fit(times: [Int], max_error: u32) -> Model {
   fitter.finish()
 }
 
-// Every test that fits also checks that runs give exactly the plain version's segments.
-fn fit(times: [Int], max_error: u32) -> Model {
+// Every test that fits also checks that runs and parts give exactly the plain version's segments.
+fn fit(times: [Int], max_error: u32, part_size: PartSize = default_part_size) -> Model {
   var fitter = Fitter(max_error)
-  fitter.add_all(records_for(times, 9), 9)
+  fitter.add_in_parts(records_for(times, 9), 9, part_size)
   model = fitter.finish()
   expect model == plain_fit(times, max_error)
   model
@@ -65,6 +65,21 @@ test "gradients on both sides of what 64 bits can compare" {
   }
 }
 
+test "parts of any size give the same segments" (timeline: Timeline, max_error: u8, extra: u8) {
+  _ = fit(timeline.times(), max_error % 16, Int(extra) + 1)
+}
+
+test "parts that begin among strikes that share a moment, even the earliest" {
+  start = each(Int.min_value(), Int.min_value() + 1, 0)
+  max_error = each(u32(0), 1, 5)
+  times = List.filled_by(200, i => start + (i / 7).pow(3))
+  for part_size in [1, 2, 3, 5, 7, 33, 100] { _ = fit(times, max_error, part_size) }
+}
+
+test "steady strikes, whose parts never agree with their guesses" {
+  expect fit(List.filled_by(1000, i => i * 7), 4, 100).segments.size == 3
+}
+
 test "more strikes in a tick than any slope can climb" {
   times = List.filled_by(120_000, i => i / 40_000)
   expect worst_error(fit(times, 8), times, [-1, 0, 1, 2, 3]) <= 8
@@ -93,7 +108,7 @@ test "the error holds at the billionth strike, and far beyond" (timeline: Timeli
   for earlier in [999_999_900, 1 << 32, 1 << 55] {
     var fitter = Fitter { max_error: 4, count: earlier }
     times = timeline.times()
-    fitter.add_all(records_for(times, 8), 8)
+    fitter.add_in_parts(records_for(times, 8), 8, 100)
     model = fitter.finish()
     for moment in moments_around(times) {
       expected = if moment == Int.min_value() { 0 } else { earlier + binary_search(times, moment) }

@@ -3,7 +3,7 @@
 import ./fitter { Fitter }
 import ./layout { header_size, is_index, segments_in }
 import ./model { covers_all_time, fits_up_to }
-import ./records { RecordSize, time_at, times_in }
+import ./records { RecordSize, first_out_of_order, times_in }
 
 // Why a batch of records was rejected.
 pub type BadRecords =
@@ -41,16 +41,8 @@ pub fn Indexer.add(edit self, batch: [u8]) fails BadRecords {
   claim @record_size == old @record_size and @fitter.max_error == old @fitter.max_error
 
   if batch.size % @record_size != 0 { fail :partial_record }
-  count = batch.size / @record_size
-
-  var previous = @fitter.latest
-  for i in 0..count {
-    invariant previous == ([@fitter.latest] + added)[i]
-    invariant ([@fitter.latest] + added[..i]).is_sorted()
-
-    time = time_at(batch, @record_size, i)
-    if time < previous { fail :out_of_order(@fitter.count + i) }
-    previous = time
+  if first_out_of_order(batch, @record_size, @fitter.latest) is some(position) {
+    fail :out_of_order(@fitter.count + position)
   }
 
   @fitter.add_all(batch, @record_size)
