@@ -6,24 +6,26 @@
 // that suit every step of the open segment (a "shrinking cone"), and starts a new segment when a
 // step would leave none. Those slopes are the very integers that are stored.
 //
-// The cone only ever narrows. So of a short *run* of steps, just two matter: the one that needs the
-// steepest slope, and the one that allows the gentlest. Finding those takes no branch or division.
+// `add` does that plainly. `add_all` gives the very same segments, but takes most records a run at
+// a time (runs.stet), and shares a large batch among the cores.
 
 import parallel
 
 import ./model {
   Model, Segment, Slope, covers_all_time, fits_up_to, height, rank, slope_one, ticks_between,
 }
-import ./records { RecordSize, time_at, times_in }
-
-// A longer run has less to do for each record, but more to do again when a segment ends in it.
-const run_size = 32
+import ./records { RecordSize, cache_line, time_at, times_in }
+import ./runs { cone_for, run_size }
 
 // How many records a core fits at a time. It's enough for a guess to be of use, even if segments
 // are thousands of records long.
-type PartSize = Int where 1 <= it <= default_part_size
+pub type PartSize = Int where 1 <= it <= default_part_size
 
 const default_part_size = 1 << 18
+
+// Each run asks for some memory that a later one will read, this many bytes ahead.
+const prefetch_lead = 2048
+const prefetch_lines = 8
 
 pub type Fitter {
   pub readonly max_error: u32,
@@ -60,49 +62,74 @@ pub fn Fitter.add(edit self, time: Int) {
   @times = proof_only(@times + [time])
 }
 
-// Does what `add` would for each of these records, which are in time order.
-pub fn Fitter.add_all(edit self, records: [u8], record_size: RecordSize) {
+// Does what `add` would for each of these records. If one is earlier than the last, this adds none
+// of them, and returns the position that it would have had.
+pub fn Fitter.add_all(
+  edit self,
+  records: [u8],
+  record_size: RecordSize,
+  part_size: PartSize = default_part_size,
+) -> Size? {
   require records.size % record_size == 0
 
-  @add_in_parts(records, record_size, default_part_size)
+  closed_count = @closed.size
+  (open, highest_slope, latest, count, times) = (@open, @highest_slope, @latest, @count, @times)
+  if @add_parts(records, record_size, part_size) { return none }
+
+  position = @count
+  @closed.truncate(closed_count)
+  (@open, @highest_slope, @latest, @count, @times) = (open, highest_slope, latest, count, times)
+  position
 }
 
-// Fits the records in parts of `part_size`, on several cores.
+// Fits the records in parts, on several cores. Like the functions below it, this stops and returns
+// false at a record that's out of order.
 //
 // A part's fit has to guess at the segment that's open when the part begins. But a new segment
 // depends on nothing before it, so once the guess and the true fit start the same one, they agree
 // from there on. That seldom takes more than a few segments. If it never happens, the guess is just
 // wasted.
-fn Fitter.add_in_parts(edit self, records: [u8], record_size: RecordSize, part_size: PartSize) {
+fn Fitter.add_parts(
+  edit self,
+  records: [u8],
+  record_size: RecordSize,
+  part_size: PartSize,
+) -> Bool {
   require records.size % record_size == 0
 
   part_bytes = part_size * record_size
   if records.size < 2 * part_bytes {
-    @add_runs(records, record_size)
-    return
+    return @add_runs(records, record_size, 0, records.size / record_size)
   }
 
   (max_error, count) = (@max_error, @count)
   guesses = parallel.filled_by(records.size.ceil_div(part_bytes), i => {
-    // The guess is that all the earlier records came at the earliest moment.
-    var guess = Fitter { max_error, count: count + i * part_size }
-    guess.add_runs(records.chunk_up_to(i, part_bytes), record_size)
-    guess
+    guess_at(records.chunk_up_to(i, part_bytes), record_size, max_error, count + i * part_size)
   })
 
   for i, guess in take guesses {
-    @catch_up(guess, records.chunk_up_to(i, part_bytes), record_size)
+    if not @catch_up(guess, records.chunk_up_to(i, part_bytes), record_size) { return false }
   }
+
+  true
 }
 
-// Adds the records that `guess` has fitted, and takes its segments as soon as the two agree.
-fn Fitter.catch_up(edit self, guess: Fitter, records: [u8], record_size: RecordSize) {
-  require records.size % record_size == 0
+// Fits a part as if the `earlier` records had all come at the earliest moment. Returns none if it's
+// out of order.
+fn guess_at(part: [u8], record_size: RecordSize, max_error: u32, earlier: Size) -> Fitter? {
+  var guess = Fitter { max_error, count: earlier }
+  if guess.add_runs(part, record_size, 0, part.size / record_size) { guess } else { none }
+}
+
+// Adds a part, and takes the rest of its segments from the guess as soon as the two agree.
+fn Fitter.catch_up(edit self, guessed: Fitter?, part: [u8], record_size: RecordSize) -> Bool {
+  count = part.size / record_size
+  guess = guessed else return @add_runs(part, record_size, 0, count)
 
   closed_before = @closed.size
   var next = 0
-  for run in records.chunks(run_size * record_size) {
-    @add_runs(run, record_size)
+  for first in 0..count by run_size {
+    if not @add_runs(part, record_size, first, min(first + run_size, count)) { return false }
     while next < guess.closed.size and guess.closed[next].start < @open.start { next += 1 }
     theirs = guess.closed.get(next) else guess.open
     if @closed.size > closed_before
@@ -111,65 +138,59 @@ fn Fitter.catch_up(edit self, guess: Fitter, records: [u8], record_size: RecordS
       @closed.extend(guess.closed[next..])
       (@open, @highest_slope) = (guess.open, guess.highest_slope)
       (@latest, @count) = (guess.latest, guess.count)
-      return
+      break
     }
   }
-}
 
-fn Fitter.add_runs(edit self, records: [u8], record_size: RecordSize) {
-  require records.size % record_size == 0
-
-  for run in records.chunks(run_size * record_size) {
-    if not @extend_open(run, record_size) {
-      for i in 0..run.size / record_size { @add(time_at(run, record_size, i)) }
-    }
-  }
-}
-
-// A slope, as a fraction that hasn't been rounded.
-data Gradient { rise: Int, ticks: Int }
-
-// Adds a run of records to the open segment. Returns false, and changes nothing, if they don't all
-// fit there, or if comparing their gradients would take more than 64 bits.
-fn Fitter.extend_open(edit self, run: [u8], record_size: RecordSize) -> Bool {
-  count = run.size / record_size
-  last = time_at(run, record_size, count - 1)
-  first_rise = @count - @open.position
-  top = first_rise + count + @max_error
-  if (i128(ticks_between(@open.start, last)) + 1) * top > Int.max_value() { return false }
-
-  // Each slope has to be at least `needed`, and under `limit`.
-  var needed = Gradient { rise: 0, ticks: 1 }
-  var limit = Gradient { rise: top, ticks: last - @open.start }
-  var previous = @latest - @open.start
-  for i in 0..count {
-    ticks = time_at(run, record_size, i) - @open.start
-
-    // A record that shares a moment adds no step. Its limit is looser than one that's been applied.
-    low = Gradient {
-      rise: if ticks > previous { first_rise + i - @max_error } else { 0 },
-      ticks: previous + 1,
-    }
-
-    high = Gradient { rise: first_rise + i + @max_error + 1, ticks }
-    if is_steeper(low, needed) { needed = low }
-    if is_steeper(limit, high) { limit = high }
-    previous = ticks
-  }
-
-  lowest = raise_slope(@open.slope, u64(needed.ticks), needed.rise)
-  highest = lower_slope(@highest_slope, u64(limit.ticks), limit.rise - 1)
-  if lowest > highest { return false }
-
-  @open.slope = Int(lowest)
-  @highest_slope = highest
-  @latest = last
-  @count += count
-  @times = proof_only(@times + times_in(run, record_size))
   true
 }
 
-inline fn is_steeper(a: Gradient, b: Gradient) -> Bool { a.rise * b.ticks > b.rise * a.ticks }
+// Adds the records from position `first` up to `end`.
+simd fn Fitter.add_runs(
+  edit self,
+  records: [u8],
+  record_size: RecordSize,
+  first: Size,
+  end: Size,
+) -> Bool {
+  require first <= end, end * record_size <= records.size
+
+  for at in first..end by run_size {
+    count = min(run_size, end - at)
+    run = records[at * record_size..(at + count) * record_size]
+    for line in 0..prefetch_lines {
+      records.prefetch(at * record_size + prefetch_lead + line * cache_line)
+    }
+
+    if count == run_size and @extend_open(run, record_size) { continue }
+
+    for i in 0..count {
+      time = time_at(run, record_size, i)
+      if time < @latest { return false }
+      @add(time)
+    }
+  }
+
+  true
+}
+
+// Adds a whole run to the open segment, or else returns false and changes nothing. The cone only
+// ever narrows, so if some slopes are left after the run, there were some after each of its steps.
+inline fn Fitter.extend_open(edit self, run: [u8], record_size: RecordSize) -> Bool {
+  require run.size == run_size * record_size
+
+  rise = @count - @open.position
+  cone = cone_for(run, record_size, @open.start, @latest, rise, @max_error) else return false
+  (lowest, highest) = (max(@open.slope, cone.lowest), min(@highest_slope, cone.highest))
+  if lowest > highest { return false }
+
+  @open.slope = lowest
+  @highest_slope = highest
+  @latest = time_at(run, record_size, run_size - 1)
+  @count += run_size
+  @times = proof_only(@times + times_in(run, record_size))
+  true
+}
 
 pub fn Fitter.finish(take self) -> Model {
   claim result.record_count == old @count and result.max_error == old @max_error

@@ -10,7 +10,7 @@ fn plain_fit(times: [Int], max_error: u32) -> Model {
 // Every test that fits also checks that runs and parts give exactly the plain version's segments.
 fn fit(times: [Int], max_error: u32, part_size: PartSize = default_part_size) -> Model {
   var fitter = Fitter(max_error)
-  fitter.add_in_parts(records_for(times, 9), 9, part_size)
+  expect fitter.add_all(records_for(times, 9), 9, part_size) is none
   model = fitter.finish()
   expect model == plain_fit(times, max_error)
   model
@@ -80,6 +80,28 @@ test "steady strikes, whose parts never agree with their guesses" {
   expect fit(List.filled_by(1000, i => i * 7), 4, 100).segments.size == 3
 }
 
+test "the first record that's out of order is found in any run or part, and none are added" {
+  part_size = each(1, 7, 40, default_part_size)
+  sorted = List.filled_by(100, i => (i / 2).pow(3))
+  for position in 1..sorted.size {
+    for too_early in [sorted[position - 1] - 1, Int.min_value()] {
+      var times = copy sorted, fitter = Fitter(4)
+      times[position] = too_early
+      times[min(position + 33, 99)] = too_early
+      expect fitter.add_all(records_for([-9], 8), 8) is none
+      expect fitter.add_all(records_for(times, 8), 8, part_size) == 1 + position
+      expect fitter.add_all(records_for(sorted, 8), 8, part_size) is none
+      expect fitter.finish() == plain_fit([-9] + sorted, 4)
+    }
+  }
+}
+
+test "a record that's far too late makes the next one out of order" {
+  var times = List.filled_by(100, i => i), fitter = Fitter(4)
+  times[70] = Int.max_value()
+  expect fitter.add_all(records_for(times, 8), 8) == 71
+}
+
 test "more strikes in a tick than any slope can climb" {
   times = List.filled_by(120_000, i => i / 40_000)
   expect worst_error(fit(times, 8), times, [-1, 0, 1, 2, 3]) <= 8
@@ -108,7 +130,7 @@ test "the error holds at the billionth strike, and far beyond" (timeline: Timeli
   for earlier in [999_999_900, 1 << 32, 1 << 55] {
     var fitter = Fitter { max_error: 4, count: earlier }
     times = timeline.times()
-    fitter.add_in_parts(records_for(times, 8), 8, 100)
+    expect fitter.add_all(records_for(times, 8), 8, 100) is none
     model = fitter.finish()
     for moment in moments_around(times) {
       expected = if moment == Int.min_value() { 0 } else { earlier + binary_search(times, moment) }

@@ -3,7 +3,7 @@
 import ./fitter { Fitter }
 import ./layout { header_size, is_index, segments_in }
 import ./model { covers_all_time, fits_up_to }
-import ./records { RecordSize, first_out_of_order, times_in }
+import ./records { RecordSize, times_in }
 
 // Why a batch of records was rejected.
 pub type BadRecords =
@@ -41,11 +41,7 @@ pub fn Indexer.add(edit self, batch: [u8]) fails BadRecords {
   claim @record_size == old @record_size and @fitter.max_error == old @fitter.max_error
 
   if batch.size % @record_size != 0 { fail :partial_record }
-  if first_out_of_order(batch, @record_size, @fitter.latest) is some(position) {
-    fail :out_of_order(@fitter.count + position)
-  }
-
-  @fitter.add_all(batch, @record_size)
+  if @fitter.add_all(batch, @record_size) is some(position) { fail :out_of_order(position) }
 }
 
 // Returns the index. An archive is these bytes, followed by every record that was added.

@@ -2,15 +2,10 @@
 
 must not panic
 
-import parallel
-
 // A record has to hold its timestamp.
 pub type RecordSize = Int where 8 <= it < 1 << 32
 
-// How many records a core checks at a time.
-pub type CheckSize = Size where it > 0
-
-const cache_line = 64
+pub const cache_line = 64
 const max_prefetch = 32 * cache_line
 
 // The timestamp of the record at a position.
@@ -51,52 +46,6 @@ pub fn count_before(records: [u8], record_size: RecordSize, count: Size, moment:
   }
 
   low + Int(time_at(records, record_size, low) < moment)
-}
-
-// Returns the position of the first record that's earlier than the one before it, if there is one.
-// The first record has to follow the moment `latest`.
-pub fn first_out_of_order(
-  records: [u8],
-  record_size: RecordSize,
-  latest: Int,
-  check_size: CheckSize = 1 << 18,
-) -> Size? {
-  require records.size % record_size == 0
-
-  count = records.size / record_size
-  if count <= check_size { return first_fall(records, record_size, latest, 0, count) }
-
-  falls = parallel.filled_by(count.ceil_div(check_size), part => {
-    first = part * check_size
-    previous = if first == 0 { latest } else { time_at(records, record_size, first - 1) }
-    first_fall(records, record_size, previous, first, min(first + check_size, count))
-  })
-
-  for fall in falls {
-    if fall is some(position) { return position }
-  }
-
-  none
-}
-
-fn first_fall(
-  records: [u8],
-  record_size: RecordSize,
-  latest: Int,
-  first: Size,
-  end: Size,
-) -> Size? {
-  require first <= end, end * record_size <= records.size
-
-  var previous = latest
-  for position in first..end {
-    records.prefetch(position * record_size + max_prefetch)
-    time = time_at(records, record_size, position)
-    if time < previous { return position }
-    previous = time
-  }
-
-  none
 }
 
 // Each whole record's timestamp.
