@@ -36,21 +36,9 @@ pub fn encode(all: [u8], record_size: RecordSize, max_error: u32 = default_max_e
 
   var builder = Indexer(record_size, max_error)
   builder.add(all)
-  join(builder.finish(), all)
-}
-
-// Most of a large copy's time goes on the system's fresh pages, so each core takes whole ones.
-const copy_size = 8 << 20
-
-fn join(index: [u8], all: [u8]) -> List<u8> {
-  claim result == index + all
-
-  var bytes = List.filled(index.size + all.size, u8(0))
-  bytes[..index.size].copy_from(index)
-  bytes[index.size..].parallel_chunks(copy_size, (at, edit part) => {
-    part.copy_from(all[at..at + part.size])
-  })
-
+  var bytes = builder.finish()
+  bytes.reserve_exact(all.size)
+  bytes.extend(all)
   bytes
 }
 

@@ -14,12 +14,6 @@ test "a moment on a strike, between strikes, shared by several, and past the las
     == Strike { position: 2, time: 250, record: [250, 0, 0, 0, 0, 0, 0, 0, 2] }
 }
 
-test "records that take several cores to copy follow their index unchanged" {
-  var all = List.filled(2 * copy_size + 5, u8(0))
-  for at in 0..all.size by 4093 { all[at] = u8.wrap(at / 4093 + 1) }
-  expect join("index", all) == concat(["index", all])
-}
-
 test "an empty archive has no strike at any moment" {
   bytes = encode([], 16)
   expect Archive.open(bytes).find(each(Int.min_value(), 0, Int.max_value())) is none

@@ -7,21 +7,13 @@
 // step would leave none. Those slopes are the very integers that are stored.
 //
 // `add` does that plainly. `add_all` gives the very same segments, but takes most records a run at
-// a time (runs.stet), and shares a large batch among the cores.
-
-import parallel
+// a time (runs.stet).
 
 import ./model {
   Model, Segment, Slope, covers_all_time, fits_up_to, height, rank, slope_one, ticks_between,
 }
 import ./records { RecordSize, cache_line, time_at, times_in }
 import ./runs { cone_for, run_size }
-
-// How many records a core fits at a time. It's enough for a guess to be of use, even if segments
-// are thousands of records long.
-pub type PartSize = Int where 1 <= it <= default_part_size
-
-const default_part_size = 1 << 18
 
 // Each run asks for some memory that a later one will read, this many bytes ahead.
 const prefetch_lead = 2048
@@ -64,17 +56,12 @@ pub fn Fitter.add(edit self, time: Int) {
 
 // Does what `add` would for each of these records. If one is earlier than the last, this adds none
 // of them, and returns the position that it would have had.
-pub fn Fitter.add_all(
-  edit self,
-  records: [u8],
-  record_size: RecordSize,
-  part_size: PartSize = default_part_size,
-) -> Size? {
+pub fn Fitter.add_all(edit self, records: [u8], record_size: RecordSize) -> Size? {
   require records.size % record_size == 0
 
   closed_count = @closed.size
   (open, highest_slope, latest, count, times) = (@open, @highest_slope, @latest, @count, @times)
-  if @add_parts(records, record_size, part_size) { return none }
+  if @add_runs(records, record_size) { return none }
 
   position = @count
   @closed.truncate(closed_count)
@@ -82,80 +69,10 @@ pub fn Fitter.add_all(
   position
 }
 
-// Fits the records in parts, on several cores. Like the functions below it, this stops and returns
-// false at a record that's out of order.
-//
-// A part's fit has to guess at the segment that's open when the part begins. But a new segment
-// depends on nothing before it, so once the guess and the true fit start the same one, they agree
-// from there on. That seldom takes more than a few segments. If it never happens, the guess is just
-// wasted.
-fn Fitter.add_parts(
-  edit self,
-  records: [u8],
-  record_size: RecordSize,
-  part_size: PartSize,
-) -> Bool {
-  require records.size % record_size == 0
-
-  part_bytes = part_size * record_size
-  if records.size < 2 * part_bytes {
-    return @add_runs(records, record_size, 0, records.size / record_size)
-  }
-
-  (max_error, count) = (@max_error, @count)
-  guesses = parallel.filled_by(records.size.ceil_div(part_bytes), i => {
-    guess_at(records.chunk_up_to(i, part_bytes), record_size, max_error, count + i * part_size)
-  })
-
-  for i, guess in take guesses {
-    if not @catch_up(guess, records.chunk_up_to(i, part_bytes), record_size) { return false }
-  }
-
-  true
-}
-
-// Fits a part as if the `earlier` records had all come at the earliest moment. Returns none if it's
-// out of order.
-fn guess_at(part: [u8], record_size: RecordSize, max_error: u32, earlier: Size) -> Fitter? {
-  var guess = Fitter { max_error, count: earlier }
-  if guess.add_runs(part, record_size, 0, part.size / record_size) { guess } else { none }
-}
-
-// Adds a part, and takes the rest of its segments from the guess as soon as the two agree.
-fn Fitter.catch_up(edit self, guessed: Fitter?, part: [u8], record_size: RecordSize) -> Bool {
-  count = part.size / record_size
-  guess = guessed else return @add_runs(part, record_size, 0, count)
-
-  closed_before = @closed.size
-  var next = 0
-  for first in 0..count by run_size {
-    if not @add_runs(part, record_size, first, min(first + run_size, count)) { return false }
-    while next < guess.closed.size and guess.closed[next].start < @open.start { next += 1 }
-    theirs = guess.closed.get(next) else guess.open
-    if @closed.size > closed_before
-        and theirs.start == @open.start
-        and theirs.position == @open.position {
-      @closed.extend(guess.closed[next..])
-      (@open, @highest_slope) = (guess.open, guess.highest_slope)
-      (@latest, @count) = (guess.latest, guess.count)
-      break
-    }
-  }
-
-  true
-}
-
-// Adds the records from position `first` up to `end`.
-simd fn Fitter.add_runs(
-  edit self,
-  records: [u8],
-  record_size: RecordSize,
-  first: Size,
-  end: Size,
-) -> Bool {
-  require first <= end, end * record_size <= records.size
-
-  for at in first..end by run_size {
+// Adds records until one is out of order, and returns whether it added them all.
+simd fn Fitter.add_runs(edit self, records: [u8], record_size: RecordSize) -> Bool {
+  end = records.size / record_size
+  for at in 0..end by run_size {
     count = min(run_size, end - at)
     run = records[at * record_size..(at + count) * record_size]
     for line in 0..prefetch_lines {

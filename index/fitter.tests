@@ -7,10 +7,10 @@ fn plain_fit(times: [Int], max_error: u32) -> Model {
   fitter.finish()
 }
 
-// Every test that fits also checks that runs and parts give exactly the plain version's segments.
-fn fit(times: [Int], max_error: u32, part_size: PartSize = default_part_size) -> Model {
+// Every test that fits also checks that runs give exactly the plain version's segments.
+fn fit(times: [Int], max_error: u32) -> Model {
   var fitter = Fitter(max_error)
-  expect fitter.add_all(records_for(times, 9), 9, part_size) is none
+  expect fitter.add_all(records_for(times, 9), 9) is none
   model = fitter.finish()
   expect model == plain_fit(times, max_error)
   model
@@ -65,23 +65,7 @@ test "gradients on both sides of what 64 bits can compare" {
   }
 }
 
-test "parts of any size give the same segments" (timeline: Timeline, max_error: u8, extra: u8) {
-  _ = fit(timeline.times(), max_error % 16, Int(extra) + 1)
-}
-
-test "parts that begin among strikes that share a moment, even the earliest" {
-  start = each(Int.min_value(), Int.min_value() + 1, 0)
-  max_error = each(u32(0), 1, 5)
-  times = List.filled_by(200, i => start + (i / 7).pow(3))
-  for part_size in [1, 2, 3, 5, 7, 33, 100] { _ = fit(times, max_error, part_size) }
-}
-
-test "steady strikes, whose parts never agree with their guesses" {
-  expect fit(List.filled_by(1000, i => i * 7), 4, 100).segments.size == 3
-}
-
-test "the first record that's out of order is found in any run or part, and none are added" {
-  part_size = each(1, 7, 40, default_part_size)
+test "the first record that's out of order is found anywhere in a run, and none are added" {
   sorted = List.filled_by(100, i => (i / 2).pow(3))
   for position in 1..sorted.size {
     for too_early in [sorted[position - 1] - 1, Int.min_value()] {
@@ -89,8 +73,8 @@ test "the first record that's out of order is found in any run or part, and none
       times[position] = too_early
       times[min(position + 33, 99)] = too_early
       expect fitter.add_all(records_for([-9], 8), 8) is none
-      expect fitter.add_all(records_for(times, 8), 8, part_size) == 1 + position
-      expect fitter.add_all(records_for(sorted, 8), 8, part_size) is none
+      expect fitter.add_all(records_for(times, 8), 8) == 1 + position
+      expect fitter.add_all(records_for(sorted, 8), 8) is none
       expect fitter.finish() == plain_fit([-9] + sorted, 4)
     }
   }
@@ -130,7 +114,7 @@ test "the error holds at the billionth strike, and far beyond" (timeline: Timeli
   for earlier in [999_999_900, 1 << 32, 1 << 55] {
     var fitter = Fitter { max_error: 4, count: earlier }
     times = timeline.times()
-    expect fitter.add_all(records_for(times, 8), 8, 100) is none
+    expect fitter.add_all(records_for(times, 8), 8) is none
     model = fitter.finish()
     for moment in moments_around(times) {
       expected = if moment == Int.min_value() { 0 } else { earlier + binary_search(times, moment) }
