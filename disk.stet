@@ -22,7 +22,7 @@ pub fn Reader.open(take file: io.File) -> Reader fails Damaged | io.Error uses f
 }
 
 // Returns the first strike at or after a moment, or none if they're all before it.
-pub fn Reader.find(self, moment: Int) -> Strike? fails Damaged | io.Error uses files.read {
+pub inline fn Reader.find(self, moment: Int) -> Strike? fails Damaged | io.Error uses files.read {
   window = @index.window(moment)
   @index.search(moment, window, @records(window.first, window.end))
 }

@@ -56,7 +56,7 @@ pub fn Archive.open(bytes: [u8]) -> Archive fails Damaged {
 }
 
 // Returns the first strike at or after a moment, or none if they're all before it.
-pub fn Archive.find(self, moment: Int) -> Strike? fails Damaged {
+pub inline fn Archive.find(self, moment: Int) -> Strike? fails Damaged {
   spec all = @bytes[@index.size..]
   spec times = times_in(all, @index.record_size)
 
@@ -89,7 +89,9 @@ pub fn Archive.find(self, moment: Int) -> Strike? fails Damaged {
   window = @index.window(moment)
   proof records.times_in_part(all, @index.record_size, window.first, window.end)
   proof if times.is_sorted() { lookup.rank_is_first(times, moment) }
-  @index.search(moment, window, @records(window.first, window.end))
+  bytes = @records(window.first, window.end)
+  records.fetch_ahead(bytes, @index.record_size)
+  @index.search(moment, window, bytes)
 }
 
 // Returns the records from position `first` up to, but not including, `end`.

@@ -77,7 +77,7 @@ inline fn Guide.find_group(self, moment: Int) -> Size {
   var low = @edges[slot], left = @edges[slot + 1] - low + 1
   while left > 1 {
     half = left >> 1
-    low += half * Int(@group_starts[low + half] <= moment)
+    if @group_starts[low + half] <= moment { low += half }
     left -= half
   }
 

@@ -43,7 +43,7 @@ pub fn Index.max_error(self) -> u32 { @model.max_error }
 pub fn Index.predict(self, moment: Int) -> Size { @model.predict(moment) }
 
 // The records that a lookup of this moment reads.
-pub fn Index.window(self, moment: Int) -> Window { @model.window(moment) }
+pub inline fn Index.window(self, moment: Int) -> Window { @model.window(moment) }
 
 // Where in the file the record at a position starts.
 pub fn Index.offset_of(self, position: Size) -> Size {
@@ -53,7 +53,8 @@ pub fn Index.offset_of(self, position: Size) -> Size {
 }
 
 // Finds the first strike at or after a moment, given the bytes of its window.
-pub fn Index.search(self, moment: Int, window: Window, bytes: [u8]) -> Strike? fails Damaged {
+pub inline fn Index.search(self, moment: Int, window: Window, bytes: [u8]) -> Strike?
+    fails Damaged {
   require bytes.size == (window.end - window.first) * @record_size
   spec times = times_in(bytes, @record_size)
 

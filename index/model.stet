@@ -57,7 +57,7 @@ pub fn Model.new(take segments: List<Segment>, record_count: Size, max_error: u3
 pub data Window { first: Size, end: Size } where first <= end
 
 // Predicts a moment's rank.
-pub fn Model.predict(self, moment: Int) -> Size {
+pub inline fn Model.predict(self, moment: Int) -> Size {
   claim result <= @record_count
   tested claim every i in 0..@segments.size {
     if serves(@segments, i, moment) { result == min(height(@segments[i], moment), @record_count) }
@@ -71,7 +71,7 @@ pub fn Model.predict(self, moment: Int) -> Size {
 
 // Returns the records that a lookup has to read. Those are all that could be the answer, and the
 // one before them, which shows that the answer isn't any earlier.
-pub fn Model.window(self, moment: Int) -> Window {
+pub inline fn Model.window(self, moment: Int) -> Window {
   claim result.end <= @record_count
   claim result.end - result.first <= 2 * Int(@max_error) + 2
 

@@ -6,7 +6,9 @@ must not panic
 pub type RecordSize = Int where 8 <= it < 1 << 32
 
 pub const cache_line = 64
-const max_prefetch = 32 * cache_line
+
+// Fetching more lines than this at once takes longer than waiting for the few that a search reads.
+const max_fetched_lines = 72
 
 // The timestamp of the record at a position.
 pub fn time_at(records: [u8], record_size: RecordSize, position: Int) -> Int {
@@ -14,6 +16,17 @@ pub fn time_at(records: [u8], record_size: RecordSize, position: Int) -> Int {
   claim result == times_in(records, record_size)[position]
 
   Int.wrap(records.load_le64(position * record_size))
+}
+
+// Starts to fetch a window that's about to be searched, and is seldom in the cache. Asking for all
+// of a small one at once waits for memory once, where the search alone would wait at each step.
+pub inline fn fetch_ahead(records: [u8], record_size: RecordSize) {
+  stride = max(record_size, cache_line)
+  if records.size > max_fetched_lines * stride { return }
+
+  last = records.size - record_size
+  for at in 0..last by stride { records.prefetch(at) }
+  records.prefetch(last)
 }
 
 // Returns how many of the `count` records, which are in time order, come before a moment.
@@ -27,11 +40,7 @@ pub fn count_before(records: [u8], record_size: RecordSize, count: Size, moment:
 
   if count == 0 { return 0 }
 
-  // A window is seldom in the cache. Asking for all of a small one at once waits for memory once,
-  // where the search alone would wait at each step.
-  for at in 0..min(records.size, max_prefetch) by cache_line { records.prefetch(at) }
-
-  // The halving has no branch to mispredict.
+  // The halving compiles to a conditional move, so it has no branch to mispredict.
   var low = 0, left = count
   while left > 1 {
     invariant low >= 0 and left >= 1 and low + left <= count
@@ -41,7 +50,7 @@ pub fn count_before(records: [u8], record_size: RecordSize, count: Size, moment:
       or (left > 1 and times[low + left - 2] >= moment)
 
     half = left / 2
-    low += half * Int(time_at(records, record_size, low + half - 1) < moment)
+    if time_at(records, record_size, low + half - 1) < moment { low += half }
     left -= half
   }
 
