@@ -5,10 +5,15 @@ pub module
 import codec
 import grants
 import io
+import system { Disk }
 
 import ./index/indexer { default_max_error }
 import ./index/layout { decode_header, header_size }
 import ./strikes { BadRecords, Damaged, Index, Indexer, RecordSize, Strike }
+
+// A window of up to this many bytes is read onto the stack. With the default error, that's for
+// records of up to 24 bytes.
+const small_window = 1600
 
 // An open archive. A lookup makes one read, of its window.
 pub type Reader { pub readonly index: Index, file: io.File }
@@ -24,7 +29,20 @@ pub fn Reader.open(take file: io.File) -> Reader fails Damaged | io.Error uses f
 // Returns the first strike at or after a moment, or none if they're all before it.
 pub inline fn Reader.find(self, moment: Int) -> Strike? fails Damaged | io.Error uses files.read {
   window = @index.window(moment)
-  @index.search(moment, window, @records(window.first, window.end))
+  (start, end) = (@index.offset_of(window.first), @index.offset_of(window.end))
+  if end - start > small_window {
+    return @index.search(moment, window, read_part(@file, start, end))
+  }
+
+  // Unlike `io.File.read_at`, this never suspends the task, so a shared type's method may call it.
+  var buffer = [u8(0); small_window]
+  edit bytes = buffer[..end - start]
+  match Disk.read_at(@file.handle, start, edit bytes) {
+    :ok(size) => if size < bytes.size { fail Damaged.truncated }
+    :failed(reason) => fail @file.error(reason)
+  }
+
+  @index.search(moment, window, bytes)
 }
 
 // Reads the records from position `first` up to, but not including, `end`.

@@ -37,6 +37,16 @@ test "a lookup makes one read, of its window" {
   expect Disk.read_at.calls[earlier].result == :ok((2 * 4 + 2) * 16)
 }
 
+test "windows on either side of a small one's size give the same strike, and the same failures" {
+  bytes = strikes.encode(squares(500), 16, each(u32(49), 50))
+  reader = open_bytes(bytes)
+  expect reader.find(250 * 250)?.position == 250
+  Disk.read_at.answer_next(:failed(:denied))
+  expect reader.find(250 * 250) fails io.Error { path: "storm", reason: :denied, .. }
+  io.open_to_write("storm").resize(bytes.size - 250 * 16)
+  expect reader.find(250 * 250) fails Damaged.truncated
+}
+
 test "a file that's cut short anywhere is refused" {
   bytes = strikes.encode(squares(5), 16, 1)
   for size in 0..bytes.size { expect open_bytes(bytes[..size]) fails Damaged.truncated }
