@@ -71,21 +71,29 @@ pub fn Fitter.add_all(edit self, records: [u8], record_size: RecordSize) -> Size
 
 // Adds records until one is out of order, and returns whether it added them all.
 simd fn Fitter.add_runs(edit self, records: [u8], record_size: RecordSize) -> Bool {
-  end = records.size / record_size
-  for at in 0..end by run_size {
-    count = min(run_size, end - at)
-    run = records[at * record_size..(at + count) * record_size]
-    for line in 0..prefetch_lines {
-      records.prefetch(at * record_size + prefetch_lead + line * cache_line)
-    }
+  run_bytes = run_size * record_size
+  var at: Size = 0, are_segments_long = true
+  while at <= records.size - run_bytes {
+    for line in 0..prefetch_lines { records.prefetch(at + prefetch_lead + line * cache_line) }
+    run = records[at..at + run_bytes]
+    at += run_bytes
+    if are_segments_long and @extend_open(run, record_size) { continue }
 
-    if count == run_size and @extend_open(run, record_size) { continue }
+    // If several segments end in this run, the next is unlikely to fit in one.
+    closed_count = @closed.size
+    if not @add_each(run, record_size) { return false }
+    are_segments_long = @closed.size <= closed_count + 1
+  }
 
-    for i in 0..count {
-      time = time_at(run, record_size, i)
-      if time < @latest { return false }
-      @add(time)
-    }
+  @add_each(records[at..], record_size)
+}
+
+// Does the same a step at a time.
+inline fn Fitter.add_each(edit self, records: [u8], record_size: RecordSize) -> Bool {
+  for i in 0..records.size / record_size {
+    time = time_at(records, record_size, i)
+    if time < @latest { return false }
+    @add(time)
   }
 
   true
