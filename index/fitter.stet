@@ -12,7 +12,7 @@
 import ./model {
   Model, Segment, Slope, covers_all_time, fits_up_to, height, rank, slope_one, ticks_between,
 }
-import ./records { RecordSize, cache_line, time_at, times_in }
+import ./records { RecordSize, cache_line, time_at, times_in, times_in_part }
 import ./runs { cone_for, run_size }
 
 // Each run asks for some memory that a later one will read, this many bytes ahead.
@@ -34,20 +34,32 @@ pub type Fitter {
   claim every time in @times { time <= @latest }
   claim @open.start <= @latest and @open.position <= @count and @open.slope <= @highest_slope
   claim covers_all_time(@closed + [@open])
-  claim fits_up_to(@closed, @times, @max_error, @open.start - 1)
-  // The cone's lowest line is never too low, and its highest is never too high.
-  claim every moment in @open.start..=@latest {
-    height(@open, moment) >= rank(@times, moment) - @max_error
-  }
-  claim every moment in @open.start..=@latest {
-    height(Segment { ..@open, slope: @highest_slope }, moment) <= rank(@times, moment) + @max_error
-  }
 
-pub fn Fitter.new(max_error: u32) -> Fitter { Fitter { max_error } }
+// Whether the segments so far are within the error. It's proved that `add` keeps this true, and
+// only tested that `add_all` does.
+pub spec fn Fitter.fits(self) -> Bool {
+  // The cone's lowest line is never too low, and its highest is never too high.
+  fits_up_to(@closed, @times, @max_error, @open.start - 1)
+    and (every moment in @open.start..=@latest {
+      height(@open, moment) >= rank(@times, moment) - @max_error
+    })
+    and every moment in @open.start..=@latest {
+      height(Segment { ..@open, slope: @highest_slope }, moment)
+        <= rank(@times, moment) + @max_error
+    }
+}
+
+pub fn Fitter.new(max_error: u32) -> Fitter {
+  claim result.fits()
+
+  Fitter { max_error }
+}
 
 pub fn Fitter.add(edit self, time: Int) {
   require time >= @latest
   claim @times == old @times + [time] and @latest == time and @max_error == old @max_error
+  claim @closed.starts_with(old @closed)
+  claim if (old self).fits() { @fits() }
 
   if time > @latest { @add_step(time) }
   @count += 1
@@ -58,6 +70,11 @@ pub fn Fitter.add(edit self, time: Int) {
 // of them, and returns the position that it would have had.
 pub fn Fitter.add_all(edit self, records: [u8], record_size: RecordSize) -> Size? {
   require records.size % record_size == 0
+  spec added = times_in(records, record_size)
+
+  claim (result is none) == ([old @latest] + added).is_sorted()
+  claim if result is none { @times == old @times + added } else { identical(self, old self) }
+  claim @max_error == old @max_error
 
   closed_count = @closed.size
   (open, highest_slope, latest, count, times) = (@open, @highest_slope, @latest, @count, @times)
@@ -71,9 +88,27 @@ pub fn Fitter.add_all(edit self, records: [u8], record_size: RecordSize) -> Size
 
 // Adds records until one is out of order, and returns whether it added them all.
 simd fn Fitter.add_runs(edit self, records: [u8], record_size: RecordSize) -> Bool {
+  require records.size % record_size == 0
+  spec added = times_in(records, record_size)
+
+  claim result == ([old @latest] + added).is_sorted()
+  claim if result {
+    @times == old @times + added and @latest == ([old @latest] + added)[added.size]
+  }
+
+  claim @max_error == old @max_error and @closed.starts_with(old @closed)
+
   run_bytes = run_size * record_size
   var at: Size = 0, are_segments_long = true
+  spec var done = 0
   while at <= records.size - run_bytes {
+    invariant 0 <= done <= added.size and at == done * record_size
+    invariant @times == old @times + added[..done] and @latest == ([old @latest] + added)[done]
+    invariant ([old @latest] + added[..done]).is_sorted()
+    invariant @max_error == old @max_error and @closed.starts_with(old @closed)
+
+    proof times_in_part(records, record_size, done, done + run_size)
+    spec done += run_size
     for line in 0..prefetch_lines { records.prefetch(at + prefetch_lead + line * cache_line) }
     run = records[at..at + run_bytes]
     at += run_bytes
@@ -85,12 +120,27 @@ simd fn Fitter.add_runs(edit self, records: [u8], record_size: RecordSize) -> Bo
     are_segments_long = @closed.size <= closed_count + 1
   }
 
+  proof times_in_part(records, record_size, done, added.size)
   @add_each(records[at..], record_size)
 }
 
 // Does the same a step at a time.
 inline fn Fitter.add_each(edit self, records: [u8], record_size: RecordSize) -> Bool {
+  require records.size % record_size == 0
+  spec added = times_in(records, record_size)
+
+  claim result == ([old @latest] + added).is_sorted()
+  claim if result {
+    @times == old @times + added and @latest == ([old @latest] + added)[added.size]
+  }
+
+  claim @max_error == old @max_error and @closed.starts_with(old @closed)
+
   for i in 0..records.size / record_size {
+    invariant @times == old @times + added[..i] and @latest == ([old @latest] + added)[i]
+    invariant ([old @latest] + added[..i]).is_sorted()
+    invariant @max_error == old @max_error and @closed.starts_with(old @closed)
+
     time = time_at(records, record_size, i)
     if time < @latest { return false }
     @add(time)
@@ -103,6 +153,17 @@ inline fn Fitter.add_each(edit self, records: [u8], record_size: RecordSize) -> 
 // ever narrows, so if some slopes are left after the run, there were some after each of its steps.
 inline fn Fitter.extend_open(edit self, run: [u8], record_size: RecordSize) -> Bool {
   require run.size == run_size * record_size
+  spec added = times_in(run, record_size)
+
+  claim if result {
+    ([old @latest] + added).is_sorted()
+      and @times == old @times + added
+      and @latest == added[run_size - 1]
+  } else {
+    identical(self, old self)
+  }
+
+  claim @max_error == old @max_error and @closed == old @closed
 
   rise = @count - @open.position
   cone = cone_for(run, record_size, @open.start, @latest, rise, @max_error) else return false
@@ -119,11 +180,16 @@ inline fn Fitter.extend_open(edit self, run: [u8], record_size: RecordSize) -> B
 
 pub fn Fitter.finish(take self) -> Model {
   claim result.record_count == old @count and result.max_error == old @max_error
-  claim fits_up_to(result.segments, old @times, old @max_error, Int.max_value())
+  claim if (old self).fits() {
+    fits_up_to(result.segments, old @times, old @max_error, Int.max_value())
+  }
 
   // The last step is the moments after every record.
   if @latest < Int.max_value() { @add_step(Int.max_value()) }
-  proof closing_fits(@closed, @open, @highest_slope, @times, @max_error, @latest)
+  proof if @fits() {
+    closing_fits(@closed, @open, @highest_slope, @times, @max_error, @latest)
+  }
+
   Model(@closed + [@open], @count, @max_error)
 }
 
@@ -131,6 +197,8 @@ pub fn Fitter.finish(take self) -> Model {
 fn Fitter.add_step(edit self, last: Int) {
   require last > @latest
   claim @latest == last and @times == old @times and @max_error == old @max_error
+  claim @closed.starts_with(old @closed)
+  claim if (old self).fits() { @fits() }
 
   first = @latest + 1
   rise = @count - @open.position
@@ -140,6 +208,10 @@ fn Fitter.add_step(edit self, last: Int) {
     @open.slope = Int(low)
     @highest_slope = high
   } else {
+    proof if @fits() {
+      closing_fits(@closed, @open, @highest_slope, @times, @max_error, @latest)
+    }
+
     // A flat line at the step's own height always suits it.
     @closed.push(@open)
     @open = Segment { start: first, position: @count, slope: 0 }

@@ -42,7 +42,7 @@ pub type Model {
   pub readonly max_error: u32,
   guide: Guide,
 }
-  claim covers_all_time(@segments)
+  claim covers_all_time(@segments) and @guide.is_for(@segments)
   claim every segment in @segments { segment.position <= @record_count }
 
 pub fn Model.new(take segments: List<Segment>, record_count: Size, max_error: u32) -> Model {
@@ -59,7 +59,7 @@ pub data Window { first: Size, end: Size } where first <= end
 // Predicts a moment's rank.
 pub inline fn Model.predict(self, moment: Int) -> Size {
   claim result <= @record_count
-  tested claim every i in 0..@segments.size {
+  claim every i in 0..@segments.size {
     if serves(@segments, i, moment) { result == min(height(@segments[i], moment), @record_count) }
   }
 

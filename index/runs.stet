@@ -7,7 +7,7 @@
 // units, the true one lies between the same two. If it is, the run is left to the fitter.
 
 import ./model { Slope, slope_one, ticks_between }
-import ./records { RecordSize, time_at }
+import ./records { RecordSize, time_at, times_in }
 
 // A longer run has less to do for each record, but more to do again when a segment ends in it.
 pub const run_size = 32
@@ -32,13 +32,28 @@ pub inline fn cone_for(
   max_error: u32,
 ) -> Cone? {
   require run.size == run_size * record_size, start <= latest
+  claim if result is not none { ([latest] + times_in(run, record_size)).is_sorted() }
 
   var times = [latest; run_size + 1], falls = 0
-  for i in 0..run_size { times[i + 1] = time_at(run, record_size, i) }
-  for i in 0..run_size { falls |= Int(times[i + 1] < times[i]) }
+  for i in 0..run_size {
+    invariant every j in 0..=i { times[j] == ([latest] + times_in(run, record_size))[j] }
+
+    times[i + 1] = time_at(run, record_size, i)
+  }
+
+  for i in 0..run_size {
+    invariant 0 <= falls <= 1 and (falls == 1 or every j in 0..i { times[j] <= times[j + 1] })
+
+    falls |= Int(times[i + 1] < times[i])
+  }
+
   if falls != 0 or rise >= exact_limit or ticks_between(start, times[run_size]) >= exact_limit {
     return none
   }
+
+  prove every i in 0..run_size { times[i] <= times[i + 1] }
+  prove every i in 0..=run_size { times[i] == ([latest] + times_in(run, record_size))[i] }
+  prove ([latest] + times_in(run, record_size)).is_sorted()
 
   var ticks = [F64(latest - start); run_size + 1]
   for i in 0..run_size { ticks[i + 1] = F64(times[i + 1] - start) }
