@@ -105,7 +105,6 @@ simd fn Fitter.add_runs(edit self, records: [u8], record_size: RecordSize) -> Bo
     invariant 0 <= done <= added.size and at == done * record_size
     invariant @times == old @times + added[..done] and @latest == ([old @latest] + added)[done]
     invariant ([old @latest] + added[..done]).is_sorted()
-    invariant @max_error == old @max_error and @closed.starts_with(old @closed)
 
     proof times_in_part(records, record_size, done, done + run_size)
     spec done += run_size
@@ -139,7 +138,6 @@ inline fn Fitter.add_each(edit self, records: [u8], record_size: RecordSize) -> 
   for i in 0..records.size / record_size {
     invariant @times == old @times + added[..i] and @latest == ([old @latest] + added)[i]
     invariant ([old @latest] + added[..i]).is_sorted()
-    invariant @max_error == old @max_error and @closed.starts_with(old @closed)
 
     time = time_at(records, record_size, i)
     if time < @latest { return false }

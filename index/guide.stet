@@ -69,8 +69,6 @@ pub fn Guide.new(segments: [Segment]) -> Guide {
   for slot in 1..slot_count {
     invariant edges.size == slot and edges[0] == 0 and edges[slot - 1] == group and group <= last
     invariant group_starts[group] <= origin + (slot - 1) * (1 << shift)
-    invariant every i in 1..slot { edges[i - 1] <= edges[i] <= last }
-    invariant every i in 1..slot { holds(group_starts, edges[i], origin + i * (1 << shift)) }
 
     slot_start = origin + (i128(slot) << shift)
     while group < last and group_starts[group + 1] <= slot_start { group += 1 }

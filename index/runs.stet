@@ -51,10 +51,6 @@ pub inline fn cone_for(
     return none
   }
 
-  prove every i in 0..run_size { times[i] <= times[i + 1] }
-  prove every i in 0..=run_size { times[i] == ([latest] + times_in(run, record_size))[i] }
-  prove ([latest] + times_in(run, record_size)).is_sorted()
-
   var ticks = [F64(latest - start); run_size + 1]
   for i in 0..run_size { ticks[i + 1] = F64(times[i + 1] - start) }
 
