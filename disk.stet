@@ -55,6 +55,8 @@ pub fn Reader.records(self, first: Size, end: Size) -> List<u8> fails Damaged | 
 
 // The file may have been cut short since its size was checked.
 fn read_part(file: io.File, start: Size, end: Size) -> List<u8> fails Damaged | io.Error {
+  claim if succeeds { result.size == end - start }
+
   file.read_exact(start, end - start) else fail Damaged.truncated
 }
 
