@@ -5,7 +5,7 @@ pub module
 import codec
 import grants
 import io
-import system { Disk, OpenFile }
+import system { Disk }
 
 import ./index/indexer { default_max_error }
 import ./index/layout { decode_header, header_size }
@@ -13,20 +13,17 @@ import ./strikes { BadRecords, Damaged, Index, Indexer, RecordSize, Strike }
 
 // A window of up to this many bytes is read onto the stack. With the default error, that's for
 // records of up to 24 bytes.
-internal const small_window = 1600
+const small_window = 1600
 
 // An open archive. A lookup makes one read, of its window.
 pub type Reader { pub readonly index: Index, file: io.File }
 
 // Reads and checks the index, and none of the records.
 pub fn Reader.open(take file: io.File) -> Reader fails Damaged | io.Error uses files.read {
-  Reader { index: read_index(file), file }
-}
-
-internal fn read_index(file: io.File) -> Index fails Damaged | io.Error {
   file_size = file.size()
   header = decode_header(read_part(file, 0, min(header_size, file_size)), file_size)
-  Index.decode(read_part(file, 0, header.index_size()), file_size)
+  index = Index.decode(read_part(file, 0, header.index_size()), file_size)
+  Reader { index, file }
 }
 
 // Returns the first strike at or after a moment, or none if they're all before it.
@@ -37,9 +34,14 @@ pub inline fn Reader.find(self, moment: Int) -> Strike? fails Damaged | io.Error
     return @index.search(moment, window, read_part(@file, start, end))
   }
 
+  // Unlike `io.File.read_at`, this never suspends the task, so a shared type's method may call it.
   var buffer = [u8(0); small_window]
   edit bytes = buffer[..end - start]
-  read_into(@file.handle, @file.name, start, edit bytes)
+  match Disk.read_at(@file.handle, start, edit bytes) {
+    :ok(size) => if size < bytes.size { fail Damaged.truncated }
+    :failed(reason) => fail @file.error(reason)
+  }
+
   @index.search(moment, window, bytes)
 }
 
@@ -56,16 +58,6 @@ fn read_part(file: io.File, start: Size, end: Size) -> List<u8> fails Damaged | 
   claim if succeeds { result.size == end - start }
 
   file.read_exact(start, end - start) else fail Damaged.truncated
-}
-
-// Does the same into a buffer. Unlike `io.File.read_at`, this never suspends the task, so a shared
-// type's method may call it.
-internal inline fn read_into(file: OpenFile, name: Str, start: Size, edit bytes: [u8])
-    fails Damaged | io.Error {
-  match Disk.read_at(file, start, edit bytes) {
-    :ok(size) => if size < bytes.size { fail Damaged.truncated }
-    :failed(reason) => fail io.Error { path: name, reason }
-  }
 }
 
 // Saves an archive of the records that `fill` passes to the function that it's given, in time order

@@ -1,7 +1,4 @@
 // Times a season's archive: saving it, encoding it, and looking up moments in both.
-//
-// A program that maps a file gets the larger runtime, so `disk.Reader` is about a tenth slower here
-// than in a program that has only that reader.
 
 import cli
 import grants
@@ -9,7 +6,6 @@ import io
 import random
 import strikes
 import strikes/disk
-import strikes/mapped
 
 import /src/demo/storms { Burstiness, Weather }
 
@@ -45,22 +41,17 @@ fn main() -> u8 {
   bytes = strikes.encode(all, size, max_error)
   report("encode", edit lap)
 
-  path: Path = "{options.folder.path()}/{file_name}"
-  reader = disk.Reader.open(io.open(path))
-  mapped_reader = mapped.Reader.open(io.open(path))
+  reader = disk.Reader.open(io.open("{options.folder.path()}/{file_name}"))
   archive = strikes.Archive.open(bytes)
   report("open", edit lap)
 
   in_file = digest(moments, moment => reader.find(moment))
   report("find in the file", edit lap)
-  in_mapping = digest(moments, moment => mapped_reader.find(moment))
-  report("find in the mapped file", edit lap)
   in_memory = digest(moments, moment => archive.find(moment))
   report("find in memory", edit lap)
 
-  answers = [in_file, in_mapping, in_memory]
-  Console.print("{archive.index.segment_count()} segments, answers {answers}")
-  u8(answers.any(answer => answer != in_memory))
+  Console.print("{archive.index.segment_count()} segments, answers {in_file} and {in_memory}")
+  u8(in_file != in_memory)
 }
 
 fn simulate_storms(options: Options) -> List<u8> {
