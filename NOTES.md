@@ -1,7 +1,7 @@
 # Notes
 
 ## Open questions
-- **Does "one pass" forbid copying?** The index goes ahead of the records, and its size isn't known until the last one has come. We take "one pass" to mean that the caller supplies each record once, and that the fit looks at it once. Saving a file parks the records in a scratch file, and then copies them in behind the index.
+- **Does "one pass" forbid copying?** The index goes ahead of the records, and its size isn't known until the last one has come. We take "one pass" to mean that the caller supplies each record once, and that the fit never goes back further than the run of 32 records that it has in hand. Saving a file parks the records in a scratch file, and then copies them in behind the index.
 - **Should damaged records be refused too?** The spec names truncated files and damaged indexes. Checking the records would mean reading far more than a lookup's window, so they have no checksum.
 
 ## Rules that must always hold
