@@ -19,6 +19,8 @@ pub fn round_trip(all: [u8], record_size: RecordSize, max_error: u32, moment: In
     strike.record == all.chunk(strike.position, record_size)
   }
 
+  // A new fit starts at the earliest moment, so no first record is out of order.
+  prove ([Int.min_value()] + times).is_sorted() == times.is_sorted()
   bytes = encode(all, record_size, max_error)
   archive = Archive.open(bytes)
 
