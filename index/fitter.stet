@@ -13,7 +13,7 @@ import ./model {
   Model, Segment, Slope, covers_all_time, fits_up_to, height, rank, slope_one, ticks_between,
 }
 import ./records { RecordSize, cache_line, time_at, times_in, times_in_part }
-import ./runs { cone_for, run_size }
+import ./runs { Cone, Line, cone_for, run_size }
 
 // Each run asks for some memory that a later one will read, this many bytes ahead.
 const prefetch_lead = 2048
@@ -163,13 +163,13 @@ inline fn Fitter.extend_open(edit self, run: [u8], record_size: RecordSize) -> B
 
   claim @max_error == old @max_error and @closed == old @closed
 
-  rise = @count - @open.position
-  cone = cone_for(run, record_size, @open.start, @latest, rise, @max_error) else return false
-  (lowest, highest) = (max(@open.slope, cone.lowest), min(@highest_slope, cone.highest))
-  if lowest > highest { return false }
+  line = Line { start: @open.start, rise: @count - @open.position, max_error: @max_error }
+  so_far = Cone { lowest: @open.slope, highest: @highest_slope }
+  cone = cone_for(run, record_size, @latest, line, so_far) else return false
+  if cone.lowest > cone.highest { return false }
 
-  @open.slope = lowest
-  @highest_slope = highest
+  @open.slope = cone.lowest
+  @highest_slope = cone.highest
   @latest = time_at(run, record_size, run_size - 1)
   @count += run_size
   @times = proof_only(@times + times_in(run, record_size))

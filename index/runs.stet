@@ -2,9 +2,8 @@
 //
 // Each step of the run needs a slope of at least one quotient, and under another. This divides in
 // floats, and yet gives exactly the integers that fitter.stet would reach a step at a time. The
-// operands are exact, and a quotient's rounding keeps its order with any other quotient or whole
-// number, unless it makes them equal. So if the tightest quotient isn't a whole number of slope
-// units, the true one lies between the same two. If it is, the run is left to the fitter.
+// true quotient is within a small margin of the rounded one, and nearly always all of that margin
+// lies between the same two slopes. If it doesn't, and that matters, the run is left to the fitter.
 
 import ./model { Slope, slope_one, ticks_between }
 import ./records { RecordSize, time_at, times_in }
@@ -17,21 +16,30 @@ const lanes = 4
 // An F64 holds every whole number up to twice this, so a run's sums are exact too.
 const exact_limit = 1 << 52
 
+// As a part of `slope_one`, this is four times the most that one rounding can change a number by.
+const margin = 0.125
+
 // The slopes from `lowest` to `highest`, inclusive. There may be none.
 pub data Cone { lowest: Slope, highest: Slope }
 
-// Returns the slopes that keep a line within `max_error` of a run. The line starts at the moment
-// `start`, and `rise` records below the run, and has been fitted up to the moment `latest`. Returns
-// none if the run is out of order, or floats can't give the exact answer.
+// The moment before a run, and then its timestamps. Step i is the moments after times[i] and up to
+// times[i + 1], so a record that shares a moment has an empty one.
+type Times = [Int; run_size + 1]
+
+// A line whose slope isn't chosen yet. It starts at the moment `start`, and `rise + i` records
+// below step i, and has to stay within `max_error` of each step.
+pub data Line { start: Int, rise: Size, max_error: u32 }
+
+// Returns the slopes of `so_far` that keep a line within its error of a run, which follows the
+// moment `latest`. Returns none if the run is out of order, or floats can't give the exact answer.
 pub inline fn cone_for(
   run: [u8],
   record_size: RecordSize,
-  start: Int,
   latest: Int,
-  rise: Size,
-  max_error: u32,
+  line: Line,
+  so_far: Cone,
 ) -> Cone? {
-  require run.size == run_size * record_size, start <= latest
+  require run.size == run_size * record_size, line.start <= latest
   claim if result is not none { ([latest] + times_in(run, record_size)).is_sorted() }
 
   var times = [latest; run_size + 1], falls = 0
@@ -47,20 +55,24 @@ pub inline fn cone_for(
     falls |= Int(times[i + 1] < times[i])
   }
 
-  if falls != 0 or rise >= exact_limit or ticks_between(start, times[run_size]) >= exact_limit {
-    return none
-  }
+  if falls != 0 or line.rise >= exact_limit { return none }
+  if ticks_between(line.start, times[run_size]) >= exact_limit { return none }
 
-  var ticks = [F64(latest - start); run_size + 1]
-  for i in 0..run_size { ticks[i + 1] = F64(times[i + 1] - start) }
+  (low, high) = line.tightest_quotients(times)
+  Cone { lowest: try raise_to(so_far.lowest, low), highest: try lower_to(so_far.highest, high) }
+}
+
+// Returns the largest quotient that a step needs, or 0, and the smallest that one allows.
+inline fn Line.tightest_quotients(self, times: Times) -> (F64, F64) {
+  var ticks = [F64(times[0] - @start); run_size + 1]
+  for i in 0..run_size { ticks[i + 1] = F64(times[i + 1] - @start) }
 
   var needed = [0.0; lanes], limit = [F64.infinity(); lanes], least_rise = [0.0; lanes]
-  for lane in 0..lanes { least_rise[lane] = F64(rise - max_error) + F64(lane) }
-  width = F64(2 * Int(max_error) + 1)
+  for lane in 0..lanes { least_rise[lane] = F64(@rise - @max_error) + F64(lane) }
+  width = F64(2 * Int(@max_error) + 1)
   for row in 0..run_size / lanes {
     for lane in 0..lanes {
-      // A step is the moments from `first` to `last`. A record that shares a moment has none, so it
-      // needs no rise, and its limit is looser than the one before it.
+      // An empty step needs no rise, and its limit is looser than the one before it.
       first = ticks[row * lanes + lane] + 1.0
       last = ticks[row * lanes + lane + 1]
       low = (if first <= last { least_rise[lane] } else { 0.0 }) / first
@@ -73,18 +85,32 @@ pub inline fn cone_for(
 
   low = larger(larger(needed[0], needed[1]), larger(needed[2], needed[3]))
   high = smaller(smaller(limit[0], limit[1]), smaller(limit[2], limit[3]))
-  Cone {
-    lowest: if low > 0.0 { (try slope_under(low)) + 1 } else { 0 },
-    highest: try slope_under(high),
-  }
+  (low, high)
 }
 
-// Returns the steepest slope that's under a quotient, or none if its rounding could have changed
-// that.
-inline fn slope_under(quotient: F64) -> Slope? {
-  units = quotient * F64(slope_one)
-  whole = try units.to_int(0, exact_limit)
-  if F64(whole) == units { none } else { whole }
+// Returns the lowest slope, from `slope` up, that reaches a quotient, or none if its rounding could
+// have changed that.
+inline fn raise_to(slope: Slope, quotient: F64) -> Slope? {
+  if quotient <= 0.0 { return slope }
+
+  (under, over) = try slopes_around(quotient)
+  raised = max(slope, over)
+  if raised == max(slope, under + 1) { raised } else { none }
+}
+
+// Returns the highest slope, from `slope` down, that's under a quotient, or none if its rounding
+// could have changed that.
+inline fn lower_to(slope: Slope, quotient: F64) -> Slope? {
+  (under, over) = try slopes_around(quotient)
+  lowered = min(slope, under)
+  if lowered == min(slope, over - 1) { lowered } else { none }
+}
+
+// Returns a slope that's under the true quotient and one that's over it, however that was rounded.
+inline fn slopes_around(quotient: F64) -> (Slope, Slope)? {
+  under = try (quotient * (F64(slope_one) - margin)).to_int(0, exact_limit)
+  last_in_doubt = try (quotient * (F64(slope_one) + margin)).to_int(0, exact_limit)
+  (under, last_in_doubt + 1)
 }
 
 // These are one instruction each. `max` and `min` take more, to look for a NaN, which can't occur.
