@@ -5,6 +5,8 @@
 // true quotient is within a small margin of the rounded one, and nearly always all of that margin
 // lies between the same two slopes. If it doesn't, and that matters, the run is left to the fitter.
 
+part proofs/runs
+
 import ./model { Slope, slope_one, ticks_between }
 import ./records { RecordSize, time_at, times_in }
 
@@ -16,8 +18,9 @@ const lanes = 4
 // An F64 holds every whole number up to twice this, so a run's sums are exact too.
 const exact_limit = 1 << 52
 
-// As a part of `slope_one`, this is four times the most that one rounding can change a number by.
-const margin = 0.125
+// These turn a quotient into slope units, with a margin of four times what a rounding can change.
+const just_under_one: F64 = slope_one - 0.125
+const just_over_one: F64 = slope_one + 0.125
 
 // The slopes from `lowest` to `highest`, inclusive. There may be none.
 pub data Cone { lowest: Slope, highest: Slope }
@@ -30,6 +33,21 @@ type Times = [Int; run_size + 1]
 // below step i, and has to stay within `max_error` of each step.
 pub data Line { start: Int, rise: Size, max_error: u32 }
 
+// Whether the line, with this slope, is high enough at the start of every step.
+pub spec fn Line.is_high_enough(self, times: [Int], slope: Int) -> Bool {
+  every i in 0..times.size - 1 {
+    times[i] == times[i + 1]
+      or (times[i] + 1 - @start) * slope >= (@rise + i - @max_error) * slope_one
+  }
+}
+
+// Whether it's low enough at the end of every step, once it's rounded down.
+pub spec fn Line.is_low_enough(self, times: [Int], slope: Int) -> Bool {
+  every i in 0..times.size - 1 {
+    (times[i + 1] - @start) * slope < (@rise + i + @max_error + 1) * slope_one
+  }
+}
+
 // Returns the slopes of `so_far` that keep a line within its error of a run, which follows the
 // moment `latest`. Returns none if the run is out of order, or floats can't give the exact answer.
 pub inline fn cone_for(
@@ -40,11 +58,26 @@ pub inline fn cone_for(
   so_far: Cone,
 ) -> Cone? {
   require run.size == run_size * record_size, line.start <= latest
-  claim if result is not none { ([latest] + times_in(run, record_size)).is_sorted() }
+  spec steps = [latest] + times_in(run, record_size)
+
+  claim if result is not none { steps.is_sorted() }
+
+  // Each edge of the cone suits the run, and has moved no further than it had to.
+  claim if result is some(cone) {
+    cone.lowest >= so_far.lowest
+      and line.is_high_enough(steps, cone.lowest)
+      and (cone.lowest == so_far.lowest or not line.is_high_enough(steps, cone.lowest - 1))
+  }
+
+  claim if result is some(cone) {
+    cone.highest <= so_far.highest
+      and line.is_low_enough(steps, cone.highest)
+      and (cone.highest == so_far.highest or not line.is_low_enough(steps, cone.highest + 1))
+  }
 
   var times = [latest; run_size + 1], falls = 0
   for i in 0..run_size {
-    invariant every j in 0..=i { times[j] == ([latest] + times_in(run, record_size))[j] }
+    invariant every j in 0..=i { times[j] == steps[j] }
 
     times[i + 1] = time_at(run, record_size, i)
   }
@@ -58,20 +91,48 @@ pub inline fn cone_for(
   if falls != 0 or line.rise >= exact_limit { return none }
   if ticks_between(line.start, times[run_size]) >= exact_limit { return none }
 
+  prove times[..] == steps
+  prove steps.is_sorted()
   (low, high) = line.tightest_quotients(times)
-  Cone { lowest: try raise_to(so_far.lowest, low), highest: try lower_to(so_far.highest, high) }
+  lowest = try raise_to(so_far.lowest, low)
+  highest = try lower_to(so_far.highest, high)
+  proof high_enough_by_quotient(line, times, low, lowest)
+  proof low_enough_by_quotient(line, times, high, highest)
+  Cone { lowest, highest }
 }
 
 // Returns the largest quotient that a step needs, or 0, and the smallest that one allows.
 inline fn Line.tightest_quotients(self, times: Times) -> (F64, F64) {
+  proved require @fits_floats(times)
+  claim @is_most_needed(times, result.0) and @is_least_allowed(times, result.1)
+
   var ticks = [F64(times[0] - @start); run_size + 1]
-  for i in 0..run_size { ticks[i + 1] = F64(times[i + 1] - @start) }
+  for i in 0..run_size {
+    invariant every j in 0..=i { ticks[j] == F64(times[j] - @start) }
+    invariant every j in 0..=i { identical(ticks[j], F64(times[j] - @start)) }
+
+    ticks[i + 1] = F64(times[i + 1] - @start)
+  }
 
   var needed = [0.0; lanes], limit = [F64.infinity(); lanes], least_rise = [0.0; lanes]
-  for lane in 0..lanes { least_rise[lane] = F64(@rise - @max_error) + F64(lane) }
+  for lane in 0..lanes {
+    invariant every k in 0..lane { least_rise[k] == F64(@rise + k - @max_error) }
+
+    proof sum_is_exact(F64(@rise - @max_error), @rise - @max_error, lane)
+    least_rise[lane] = F64(@rise - @max_error) + F64(lane)
+  }
+
   width = F64(2 * Int(@max_error) + 1)
   for row in 0..run_size / lanes {
+    invariant every k in 0..lanes { @is_lane(times, k, row, least_rise[k], needed[k], limit[k]) }
+
     for lane in 0..lanes {
+      invariant every k in 0..lanes {
+        @is_lane(times, k, if k < lane { row + 1 } else { row }, least_rise[k], needed[k], limit[k])
+      }
+
+      proof next_row(self, times, lane, row, least_rise[lane], needed[lane], limit[lane])
+
       // An empty step needs no rise, and its limit is looser than the one before it.
       first = ticks[row * lanes + lane] + 1.0
       last = ticks[row * lanes + lane + 1]
@@ -85,12 +146,20 @@ inline fn Line.tightest_quotients(self, times: Times) -> (F64, F64) {
 
   low = larger(larger(needed[0], needed[1]), larger(needed[2], needed[3]))
   high = smaller(smaller(limit[0], limit[1]), smaller(limit[2], limit[3]))
+  proof join_lanes(self, times, least_rise, needed, limit)
   (low, high)
 }
 
 // Returns the lowest slope, from `slope` up, that reaches a quotient, or none if its rounding could
 // have changed that.
 inline fn raise_to(slope: Slope, quotient: F64) -> Slope? {
+  proved require not quotient.is_nan()
+  claim if result is some(raised) {
+    raised >= slope
+      and (quotient <= 0.0 or is_over(raised, quotient))
+      and (raised == slope or (quotient > 0.0 and is_under(raised - 1, quotient)))
+  }
+
   if quotient <= 0.0 { return slope }
 
   (under, over) = try slopes_around(quotient)
@@ -101,6 +170,13 @@ inline fn raise_to(slope: Slope, quotient: F64) -> Slope? {
 // Returns the highest slope, from `slope` down, that's under a quotient, or none if its rounding
 // could have changed that.
 inline fn lower_to(slope: Slope, quotient: F64) -> Slope? {
+  proved require quotient > 0.0
+  claim if result is some(lowered) {
+    lowered <= slope
+      and is_under(lowered, quotient)
+      and (lowered == slope or is_over(lowered + 1, quotient))
+  }
+
   (under, over) = try slopes_around(quotient)
   lowered = min(slope, under)
   if lowered == min(slope, over - 1) { lowered } else { none }
@@ -108,8 +184,11 @@ inline fn lower_to(slope: Slope, quotient: F64) -> Slope? {
 
 // Returns a slope that's under the true quotient and one that's over it, however that was rounded.
 inline fn slopes_around(quotient: F64) -> (Slope, Slope)? {
-  under = try (quotient * (F64(slope_one) - margin)).to_int(0, exact_limit)
-  last_in_doubt = try (quotient * (F64(slope_one) + margin)).to_int(0, exact_limit)
+  proved require quotient > 0.0
+  claim if result is some((under, over)) { is_under(under, quotient) and is_over(over, quotient) }
+
+  under = try (quotient * just_under_one).to_int(0, exact_limit)
+  last_in_doubt = try (quotient * just_over_one).to_int(0, exact_limit)
   (under, last_in_doubt + 1)
 }
 
