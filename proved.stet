@@ -1,16 +1,14 @@
 // Claims about several of the package's calls together.
 
+import ./index/model { rank }
 import ./index/records { is_first_at_or_after, times_in }
-import ./strikes { Archive, Damaged, RecordSize, Strike, encode }
+import ./strikes { Archive, RecordSize, Strike, encode }
 
 // Any records in time order make an archive that opens, and that finds the right one of them.
 pub fn round_trip(all: [u8], record_size: RecordSize, max_error: u32, moment: Int) -> Strike? {
   spec times = times_in(all, record_size)
 
-  // That the lookup never fails depends on the fit of a run, which is only tested so far.
-  tested claim succeeds == (all.size % record_size == 0 and times.is_sorted())
-  claim (succeeds or fails Damaged.wrong_index)
-    == (all.size % record_size == 0 and times.is_sorted())
+  claim succeeds == (all.size % record_size == 0 and times.is_sorted())
   claim if succeeds {
     is_first_at_or_after(times, moment, result?.position else times.size)
   }
@@ -24,8 +22,9 @@ pub fn round_trip(all: [u8], record_size: RecordSize, max_error: u32, moment: In
   bytes = encode(all, record_size, max_error)
   archive = Archive.open(bytes)
 
-  // The opened archive has the same records.
+  // The opened archive has the same records, and the index that was fitted to them.
   prove bytes[archive.index.size..] == all and archive.index.record_size == record_size
+  prove (archive.index.predict(moment) - rank(times, moment)).abs() <= max_error
   archive.find(moment)
 }
 

@@ -8,7 +8,7 @@ pub module
 import ./index/indexer { default_max_error }
 import ./index/layout { file_size_in, has_header, has_segments, index_size_in, segments_in }
 import ./index/lookup
-import ./index/model { covers_all_time, rank }
+import ./index/model { covers_all_time, fits_up_to, rank }
 import ./index/records { is_first_at_or_after, times_in }
 
 pub type BadRecords = indexer.BadRecords
@@ -23,13 +23,15 @@ pub type Window = model.Window
 // be within `max_error` positions.
 pub fn encode(all: [u8], record_size: RecordSize, max_error: u32 = default_max_error) -> List<u8>
     fails BadRecords {
-  // The records follow the index unchanged, and it has a segment for every moment.
+  // The records follow the index unchanged, and its segments are within the error as stored.
   claim if succeeds {
     result.size == index_size_in(result) + all.size and result[index_size_in(result)..] == all
   }
 
   claim if succeeds {
-    covers_all_time(segments_in(result[layout.header_size..result.size - all.size]))
+    segments = segments_in(result[layout.header_size..result.size - all.size])
+    covers_all_time(segments)
+      and fits_up_to(segments, times_in(all, record_size), max_error, Int.max_value())
   }
 
   var builder = Indexer(record_size, max_error)

@@ -9,10 +9,13 @@
 // `add` does that plainly. `add_all` gives the very same segments, but takes most records a run at
 // a time (runs.stet).
 
+part proofs/fitter
+
+import ./lookup { rank_is_first }
 import ./model {
   Model, Segment, Slope, covers_all_time, fits_up_to, height, rank, slope_one, ticks_between,
 }
-import ./records { RecordSize, cache_line, time_at, times_in, times_in_part }
+import ./records { RecordSize, cache_line, is_in_order, time_at, times_in, times_in_part }
 import ./runs { Cone, Line, cone_for, run_size }
 
 // Each run asks for some memory that a later one will read, this many bytes ahead.
@@ -34,32 +37,25 @@ pub type Fitter {
   claim every time in @times { time <= @latest }
   claim @open.start <= @latest and @open.position <= @count and @open.slope <= @highest_slope
   claim covers_all_time(@closed + [@open])
-
-// Whether the segments so far are within the error. It's proved that `add` keeps this true, and
-// only tested that `add_all` does.
-pub spec fn Fitter.fits(self) -> Bool {
+  claim fits_up_to(@closed, @times, @max_error, @open.start - 1)
   // The cone's lowest line is never too low, and its highest is never too high.
-  fits_up_to(@closed, @times, @max_error, @open.start - 1)
-    and (every moment in @open.start..=@latest {
-      height(@open, moment) >= rank(@times, moment) - @max_error
-    })
-    and every moment in @open.start..=@latest {
-      height(Segment { ..@open, slope: @highest_slope }, moment)
-        <= rank(@times, moment) + @max_error
-    }
+  claim is_never_low(@open, @times, @max_error, @latest)
+  claim is_never_high(Segment { ..@open, slope: @highest_slope }, @times, @max_error, @latest)
+
+spec fn is_never_low(line: Segment, times: [Int], max_error: Int, last: Int) -> Bool {
+  every moment in line.start..=last { height(line, moment) >= rank(times, moment) - max_error }
 }
 
-pub fn Fitter.new(max_error: u32) -> Fitter {
-  claim result.fits()
-
-  Fitter { max_error }
+spec fn is_never_high(line: Segment, times: [Int], max_error: Int, last: Int) -> Bool {
+  every moment in line.start..=last { height(line, moment) <= rank(times, moment) + max_error }
 }
+
+pub fn Fitter.new(max_error: u32) -> Fitter { Fitter { max_error } }
 
 pub fn Fitter.add(edit self, time: Int) {
   require time >= @latest
   claim @times == old @times + [time] and @latest == time and @max_error == old @max_error
   claim @closed.starts_with(old @closed)
-  claim if (old self).fits() { @fits() }
 
   if time > @latest { @add_step(time) }
   @count += 1
@@ -163,31 +159,50 @@ inline fn Fitter.extend_open(edit self, run: [u8], record_size: RecordSize) -> B
 
   claim @max_error == old @max_error and @closed == old @closed
 
-  line = Line { start: @open.start, rise: @count - @open.position, max_error: @max_error }
   so_far = Cone { lowest: @open.slope, highest: @highest_slope }
-  cone = cone_for(run, record_size, @latest, line, so_far) else return false
+  cone = cone_for(run, record_size, @latest, @line(), so_far) else return false
   if cone.lowest > cone.highest { return false }
 
+  @narrow_to(cone, run, record_size)
+  true
+}
+
+// The open segment, as the next run sees it.
+inline fn Fitter.line(self) -> Line {
+  Line { start: @open.start, rise: @count - @open.position, max_error: @max_error }
+}
+
+// Adds a run to the open segment, given some of its slopes that suit the run too.
+inline fn Fitter.narrow_to(edit self, cone: Cone, run: [u8], record_size: RecordSize) {
+  require run.size == run_size * record_size
+  spec added = times_in(run, record_size)
+  spec steps = [old @latest] + added
+
+  proved require steps.is_sorted(), @open.slope <= cone.lowest <= cone.highest <= @highest_slope
+  proved require @line().is_high_enough(steps, cone.lowest)
+  proved require @line().is_low_enough(steps, cone.highest)
+  claim @times == old @times + added and @latest == added[run_size - 1]
+  claim @max_error == old @max_error and @closed == old @closed
+
+  prove added.size == run_size and is_in_order(steps)
+  spec highest_line = Segment { ..@open, slope: @highest_slope }
+  proof run_is_never_low(@open, cone.lowest, @line(), @times, @latest, added)
+  proof run_is_never_high(highest_line, cone.highest, @line(), @times, @latest, added)
+  proof run_leaves_closed(@closed, @times, @max_error, @open.start, @latest, added)
   @open.slope = cone.lowest
   @highest_slope = cone.highest
   @latest = time_at(run, record_size, run_size - 1)
   @count += run_size
-  @times = proof_only(@times + times_in(run, record_size))
-  true
+  @times = proof_only(@times + added)
 }
 
 pub fn Fitter.finish(take self) -> Model {
   claim result.record_count == old @count and result.max_error == old @max_error
-  claim if (old self).fits() {
-    fits_up_to(result.segments, old @times, old @max_error, Int.max_value())
-  }
+  claim fits_up_to(result.segments, old @times, old @max_error, Int.max_value())
 
   // The last step is the moments after every record.
   if @latest < Int.max_value() { @add_step(Int.max_value()) }
-  proof if @fits() {
-    closing_fits(@closed, @open, @highest_slope, @times, @max_error, @latest)
-  }
-
+  proof closing_fits(@closed, @open, @highest_slope, @times, @max_error, @latest)
   Model(@closed + [@open], @count, @max_error)
 }
 
@@ -196,7 +211,6 @@ fn Fitter.add_step(edit self, last: Int) {
   require last > @latest
   claim @latest == last and @times == old @times and @max_error == old @max_error
   claim @closed.starts_with(old @closed)
-  claim if (old self).fits() { @fits() }
 
   first = @latest + 1
   rise = @count - @open.position
@@ -206,9 +220,7 @@ fn Fitter.add_step(edit self, last: Int) {
     @open.slope = Int(low)
     @highest_slope = high
   } else {
-    proof if @fits() {
-      closing_fits(@closed, @open, @highest_slope, @times, @max_error, @latest)
-    }
+    proof closing_fits(@closed, @open, @highest_slope, @times, @max_error, @latest)
 
     // A flat line at the step's own height always suits it.
     @closed.push(@open)
@@ -237,31 +249,4 @@ fn lower_slope(slope: Slope, ticks: u64, rise: Int) -> Slope {
 
   allowed = (i128(rise) + 1) * slope_one - 1
   if i128(ticks) * slope <= allowed { slope } else { Int(allowed / ticks) }
-}
-
-// The open segment is between the two lines of its cone, so it can join the closed ones.
-proof fn closing_fits(
-  closed: [Segment],
-  open: Segment,
-  highest: Slope,
-  times: [Int],
-  max_error: Int,
-  last: Int,
-) {
-  require covers_all_time(closed + [open]), open.slope <= highest
-  require fits_up_to(closed, times, max_error, open.start - 1)
-  require every moment in open.start..=last {
-    height(open, moment) >= rank(times, moment) - max_error
-  }
-
-  require every moment in open.start..=last {
-    height(Segment { ..open, slope: highest }, moment) <= rank(times, moment) + max_error
-  }
-
-  claim fits_up_to(closed + [open], times, max_error, last)
-
-  // The lowest line is under the highest, so it's never too high either.
-  prove every moment in open.start..=last {
-    height(open, moment) <= height(Segment { ..open, slope: highest }, moment)
-  }
 }

@@ -50,14 +50,12 @@ pub fn Indexer.finish(take self) -> List<u8> {
 
   // The bytes that are stored have a segment for every moment, and it's within the error there.
   claim result.size >= header_size and covers_all_time(segments_in(result[header_size..]))
-  claim if (old @fitter).fits() {
-    fits_up_to(
-      segments_in(result[header_size..]),
-      old @fitter.times,
-      old @fitter.max_error,
-      Int.max_value(),
-    )
-  }
+  claim fits_up_to(
+    segments_in(result[header_size..]),
+    old @fitter.times,
+    old @fitter.max_error,
+    Int.max_value(),
+  )
 
   layout.encode_index(@fitter.finish(), @record_size)
 }

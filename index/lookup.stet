@@ -4,7 +4,7 @@ must not panic
 
 import ./layout { Damaged, file_size_in, has_header, has_segments, index_size_in, segments_in }
 import ./model { Model, Window, rank }
-import ./records { RecordSize, count_before, is_first_at_or_after, time_at, times_in }
+import ./records { RecordSize, count_before, is_first_at_or_after, is_in_order, time_at, times_in }
 
 // A strike that a lookup found. `record` is all of its bytes, starting with the timestamp.
 pub data Strike { position: Size, time: Int, record: List<u8> }
@@ -92,7 +92,7 @@ pub inline fn Index.search(self, moment: Int, window: Window, bytes: [u8]) -> St
 }
 
 pub proof fn rank_is_first(times: [Int], moment: Int) {
-  require times.is_sorted()
+  require is_in_order(times)
   claim is_first_at_or_after(times, moment, rank(times, moment))
 
   if times.size > 0 { rank_is_first(times[..times.size - 1], moment) }

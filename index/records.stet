@@ -62,6 +62,13 @@ pub spec fn times_in(records: [u8], record_size: RecordSize) -> [Int] {
   range_list(0, records.size / record_size).map(i => Int.wrap(records.le64(i * record_size) else 0))
 }
 
+// This is `is_sorted` for lemmas, whose lists may be longer than any that code could hold.
+pub spec fn is_in_order(times: [Int]) -> Bool {
+  every j in 0..times.size {
+    every i in 0..j { times[i] <= times[j] }
+  }
+}
+
 // Whether a position is that of the first time at or after a moment, or the end if there's none.
 pub spec fn is_first_at_or_after(times: [Int], moment: Int, position: Int) -> Bool {
   0 <= position <= times.size and every i in 0..times.size { (times[i] < moment) == (i < position) }
