@@ -9,6 +9,7 @@ import system { Disk }
 
 import ./index/indexer { default_max_error }
 import ./index/layout { decode_header, header_size }
+import ./index/lookup { window_is_enough }
 import ./strikes { BadRecords, Damaged, Index, Indexer, RecordSize, Strike }
 
 // A window of up to this many bytes is read onto the stack. With the default error, that's for
@@ -17,6 +18,23 @@ const small_window = 1600
 
 // An open archive. A lookup makes one read, of its window.
 pub type Reader { pub readonly index: Index, file: io.File }
+
+// Whether every read so far has agreed with `contents`. Another program could write the file, so
+// this is the condition of each claim about what was read.
+pub spec fn file_holds(name: Str, contents: [u8]) -> Bool {
+  io.holds(name, contents) and disk_holds(contents)
+}
+
+// The same for reads that go straight to the disk, which `io.holds` leaves out.
+spec fn disk_holds(contents: [u8]) -> Bool {
+  every Disk.read_at(_, at, into) returned outcome {
+    if outcome is :ok(size) {
+      0 <= at
+        and 0 <= size <= into.size
+        and into[..size] == contents[min(at, contents.size)..min(at + into.size, contents.size)]
+    }
+  }
+}
 
 // Reads and checks the index, and none of the records.
 pub fn Reader.open(take file: io.File) -> Reader fails Damaged | io.Error uses files.read {
@@ -28,20 +46,51 @@ pub fn Reader.open(take file: io.File) -> Reader fails Damaged | io.Error uses f
 
 // Returns the first strike at or after a moment, or none if they're all before it.
 pub inline fn Reader.find(self, moment: Int) -> Strike? fails Damaged | io.Error uses files.read {
+  spec window_start = @index.offset_of(@index.window(moment).first)
+  spec window_end = @index.offset_of(@index.window(moment).end)
+
+  claim never panics
+
+  // Whatever the index says, it never gives the wrong strike, even if the file has been cut short.
+  claim every whole: List<u8> {
+    every left: List<u8> {
+      if succeeds
+          and whole.size == @index.file_size
+          and left.is_prefix_of(whole)
+          and file_holds(@file.name, left) {
+        @index.is_right(whole, moment, result)
+      }
+    }
+  } by {
+    window_is_enough(@index, whole, moment)
+  }
+
+  // If the file is whole and the prediction is within the error, only the disk can make it fail.
+  claim every whole: List<u8> {
+    if whole.size == @index.file_size
+        and file_holds(@file.name, whole)
+        and @index.describes(whole, moment) {
+      succeeds or fails io.Error
+    }
+  } by {
+    window_is_enough(@index, whole, moment)
+  }
+
+  // It reads its window once, and nothing else.
+  claim never uses files except [read_part, read_into]
+  claim read_part.calls.size + read_into.calls.size <= 1
+  claim before read_part(_, from, to) { from == window_start and to == window_end }
+  claim before read_into(_, from, into) { from == window_start and from + into.size == window_end }
+
   window = @index.window(moment)
   (start, end) = (@index.offset_of(window.first), @index.offset_of(window.end))
   if end - start > small_window {
     return @index.search(moment, window, read_part(@file, start, end))
   }
 
-  // Unlike `io.File.read_at`, this never suspends the task, so a shared type's method may call it.
   var buffer = [u8(0); small_window]
   edit bytes = buffer[..end - start]
-  match Disk.read_at(@file.handle, start, edit bytes) {
-    :ok(size) => if size < bytes.size { fail Damaged.truncated }
-    :failed(reason) => fail @file.error(reason)
-  }
-
+  read_into(@file, start, edit bytes)
   @index.search(moment, window, bytes)
 }
 
@@ -49,15 +98,73 @@ pub inline fn Reader.find(self, moment: Int) -> Strike? fails Damaged | io.Error
 pub fn Reader.records(self, first: Size, end: Size) -> List<u8> fails Damaged | io.Error
     uses files.read {
   require first <= end <= @index.record_count()
+  spec from = @index.size + first * @index.record_size
+  spec to = @index.size + end * @index.record_size
+
+  claim never panics
+  claim every contents: List<u8> {
+    if file_holds(@file.name, contents) {
+      if succeeds {
+        is_part(result, contents, from, to)
+      } else {
+        fails io.Error or to > contents.size
+      }
+    }
+  }
 
   read_part(@file, @index.offset_of(first), @index.offset_of(end))
 }
 
+// Whether these are a file's bytes from `start` up to `end`. An empty part may be past its end.
+spec fn is_part(bytes: [u8], contents: [u8], start: Int, end: Int) -> Bool {
+  bytes.size == end - start
+    and (start == end or (0 <= start and end <= contents.size and bytes == contents[start..end]))
+}
+
 // The file may have been cut short since its size was checked.
 fn read_part(file: io.File, start: Size, end: Size) -> List<u8> fails Damaged | io.Error {
+  require start <= end
   claim if succeeds { result.size == end - start }
+  claim every contents: List<u8> {
+    if file_holds(file.name, contents) {
+      if succeeds {
+        is_part(result, contents, start, end)
+      } else {
+        fails io.Error or end > contents.size
+      }
+    }
+  }
+
+  claim never uses files except [io.File.read_exact]
+  claim io.File.read_exact.calls.size <= 1
+  claim before io.File.read_exact(_, at, size) { at == start and size == end - start }
 
   file.read_exact(start, end - start) else fail Damaged.truncated
+}
+
+// Does the same into the caller's buffer. Unlike `io.File.read_at`, this never suspends the task,
+// so a shared type's method may call it.
+inline fn read_into(file: io.File, start: Size, edit bytes: [u8]) fails Damaged | io.Error {
+  spec end = start + old bytes.size
+
+  claim every contents: List<u8> {
+    if file_holds(file.name, contents) {
+      if succeeds {
+        is_part(bytes, contents, start, end)
+      } else {
+        fails io.Error or end > contents.size
+      }
+    }
+  }
+
+  claim never uses files except [Disk.read_at]
+  claim Disk.read_at.calls.size <= 1
+  claim before Disk.read_at(_, at, into) { at == start and at + into.size == end }
+
+  match Disk.read_at(file.handle, start, edit bytes) {
+    :ok(size) => if size < bytes.size { fail Damaged.truncated }
+    :failed(reason) => fail file.error(reason)
+  }
 }
 
 // Saves an archive of the records that `fill` passes to the function that it's given, in time order

@@ -30,11 +30,27 @@ test "a lookup in a file agrees with a full binary search" (timeline: Timeline, 
 }
 
 test "a lookup makes one read, of its window" {
-  reader = open_bytes(strikes.encode(squares(5000), 16, 4))
+  max_error = each(u32(4), 49, 50)
+  reader = open_bytes(strikes.encode(squares(5000), 16, max_error))
   earlier = Disk.read_at.calls.size
   expect reader.find(1_000_001)?.position == 1001
   expect Disk.read_at.calls.size == earlier + 1
-  expect Disk.read_at.calls[earlier].result == :ok((2 * 4 + 2) * 16)
+  expect Disk.read_at.calls[earlier].result == :ok((2 * Int(max_error) + 2) * 16)
+}
+
+// The proofs about a Reader would say nothing if real reads didn't meet their condition.
+fn find_in(reader: Reader, contents: [u8], moment: Int) {
+  tested claim disk_holds(contents)
+
+  _ = reader.find(moment) catch Damaged.truncated { none }
+}
+
+test "both ways to read a window agree with what the file holds, even after a cut" {
+  bytes = strikes.encode(squares(500), 16, each(u32(49), 50))
+  reader = open_bytes(bytes)
+  size = bytes.size - each(0, 250 * 16, 400 * 16)
+  io.open_to_write("storm").resize(size)
+  find_in(reader, bytes[..size], 250 * 250)
 }
 
 test "windows on either side of a small one's size give the same strike, and the same failures" {

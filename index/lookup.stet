@@ -4,7 +4,9 @@ must not panic
 
 import ./layout { Damaged, file_size_in, has_header, has_segments, index_size_in, segments_in }
 import ./model { Model, Window, rank }
-import ./records { RecordSize, count_before, is_first_at_or_after, is_in_order, time_at, times_in }
+import ./records {
+  RecordSize, count_before, is_first_at_or_after, is_in_order, time_at, times_in, times_in_part,
+}
 
 // A strike that a lookup found. `record` is all of its bytes, starting with the timestamp.
 pub data Strike { position: Size, time: Int, record: List<u8> }
@@ -88,6 +90,64 @@ pub inline fn Index.search(self, moment: Int, window: Window, bytes: [u8]) -> St
     position: window.first + before,
     time: time_at(bytes, @record_size, before),
     record: bytes[before * @record_size..(before + 1) * @record_size],
+  }
+}
+
+// Whether a lookup's answer is true of a whole file. A strike is the record at its position, and if
+// the records are in order, that's the first at or after the moment.
+pub spec fn Index.is_right(self, file: [u8], moment: Int, found: Strike?) -> Bool {
+  opaque
+
+  require file.size == @file_size
+
+  all = file[@size..]
+  times = times_in(all, @record_size)
+  is_a_record = if found is some(strike) {
+    strike.position < times.size
+      and strike.time == times[strike.position]
+      and strike.record == all[strike.position * @record_size..(strike.position + 1) * @record_size]
+  } else {
+    true
+  }
+
+  is_a_record
+    and (not is_in_order(times)
+      or is_first_at_or_after(times, moment, found?.position else times.size))
+}
+
+// Whether a file's records are in order, and a moment's prediction is within the error for them.
+pub spec fn Index.describes(self, file: [u8], moment: Int) -> Bool {
+  opaque
+
+  require file.size == @file_size
+
+  times = times_in(file[@size..], @record_size)
+  is_in_order(times) and (@predict(moment) - rank(times, moment)).abs() <= @max_error()
+}
+
+// Searching a moment's window is as good as searching the whole file.
+pub proof fn window_is_enough(index: Index, file: [u8], moment: Int) {
+  require file.size == index.file_size
+
+  spec window = index.window(moment)
+  spec bytes = file[index.offset_of(window.first)..index.offset_of(window.end)]
+
+  claim if index.search(moment, window, bytes) returns found { index.is_right(file, moment, found) }
+  claim if index.describes(file, moment) { index.search(moment, window, bytes) succeeds }
+
+  all = file[index.size..]
+  times = times_in(all, index.record_size)
+  prove bytes == all[window.first * index.record_size..window.end * index.record_size]
+  times_in_part(all, index.record_size, window.first, window.end)
+  prove times.size == index.record_count()
+  if is_in_order(times) {
+    rank_is_first(times, moment)
+    prove times_in(bytes, index.record_size).is_sorted()
+    prove is_first_at_or_after(
+      times_in(bytes, index.record_size),
+      moment,
+      min(max(rank(times, moment), window.first), window.end) - window.first,
+    )
   }
 }
 
