@@ -8,7 +8,7 @@ import io
 import system { Disk }
 
 import ./index/indexer { default_max_error }
-import ./index/layout { decode_header, header_size }
+import ./index/layout { decode_header, header_size, index_size_in, is_archive, start_is_enough }
 import ./index/lookup { window_is_enough }
 import ./strikes { BadRecords, Damaged, Index, Indexer, RecordSize, Strike }
 
@@ -18,6 +18,8 @@ const small_window = 1600
 
 // An open archive. A lookup makes one read, of its window.
 pub type Reader { pub readonly index: Index, file: io.File }
+
+pub spec fn Reader.name(self) -> Str { @file.name }
 
 // Whether every read so far has agreed with `contents`. Another program could write the file, so
 // this is the condition of each claim about what was read.
@@ -38,6 +40,25 @@ spec fn disk_holds(contents: [u8]) -> Bool {
 
 // Reads and checks the index, and none of the records.
 pub fn Reader.open(take file: io.File) -> Reader fails Damaged | io.Error uses files.read {
+  claim never panics
+  claim if succeeds { result.name() == file.name }
+
+  // Unless the disk fails, a file opens exactly when it's a whole archive with a sound index.
+  claim every contents: List<u8> {
+    if file_holds(file.name, contents) {
+      if succeeds {
+        is_archive(contents) and result.index.is_stored_in(contents)
+      } else {
+        fails io.Error or not is_archive(contents)
+      }
+    }
+  } by {
+    if header_size <= contents.size { start_is_enough(contents, header_size) }
+    if index_size_in(contents) <= contents.size {
+      start_is_enough(contents, index_size_in(contents))
+    }
+  }
+
   file_size = file.size()
   header = decode_header(read_part(file, 0, min(header_size, file_size)), file_size)
   index = Index.decode(read_part(file, 0, header.index_size()), file_size)

@@ -6,7 +6,7 @@
 pub module
 
 import ./index/indexer { default_max_error }
-import ./index/layout { file_size_in, has_header, has_segments, index_size_in, segments_in }
+import ./index/layout { index_size_in, is_archive, segments_in }
 import ./index/lookup
 import ./index/model { covers_all_time, fits_up_to, rank }
 import ./index/records { is_first_at_or_after, times_in }
@@ -49,8 +49,7 @@ pub type Archive { pub readonly index: Index, bytes: [u8] } where bytes.size == 
 pub fn Archive.open(bytes: [u8]) -> Archive fails Damaged {
   claim never panics
   claim terminates
-  claim succeeds
-    == (has_header(bytes) and has_segments(bytes) and bytes.size == file_size_in(bytes))
+  claim succeeds == is_archive(bytes)
 
   Archive { index: Index.decode(bytes, bytes.size), bytes }
 }

@@ -169,6 +169,11 @@ fn follows(segment: Segment, previous: Segment) -> Bool {
   segment.start > previous.start and segment.position >= previous.position
 }
 
+// Whether the bytes are a sound index, and then exactly as many records as it says.
+pub spec fn is_archive(bytes: [u8]) -> Bool {
+  has_header(bytes) and has_segments(bytes) and bytes.size == file_size_in(bytes)
+}
+
 // Whether the bytes are exactly a sound index, with these numbers in its header.
 pub spec fn is_index(bytes: [u8], record_size: Int, max_error: Int, record_count: Int) -> Bool {
   has_header(bytes)
@@ -225,4 +230,18 @@ spec fn segment_in(bytes: [u8], i: Int) -> Segment {
     position: Size.of(bytes.le64(24 * i + 8) else 0) else 0,
     slope: Slope.of(bytes.le64(24 * i + 16) else 0) else 0,
   }
+}
+
+// A file's first bytes say all that the whole file does about the part of the index that they hold.
+pub proof fn start_is_enough(file: [u8], size: Int) {
+  require header_size <= size <= file.size
+
+  spec start = file[..size]
+
+  claim has_header(start) == has_header(file)
+  claim index_size_in(start) == index_size_in(file) and file_size_in(start) == file_size_in(file)
+  claim start.le32(8) == file.le32(8) and start.le32(12) == file.le32(12)
+  claim if size == index_size_in(file) { has_segments(start) == has_segments(file) }
+
+  prove start[..7] == file[..7] and start[..36] == file[..36] and start[40..size] == file[40..size]
 }

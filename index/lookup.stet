@@ -37,6 +37,15 @@ pub fn Index.decode(bytes: [u8], file_size: Size) -> Index fails Damaged {
   Index { record_size: header.record_size, size, file_size, model }
 }
 
+// Whether this is the index that a file stores.
+pub spec fn Index.is_stored_in(self, file: [u8]) -> Bool {
+  @file_size == file.size
+    and @size == index_size_in(file)
+    and @record_size == (file.le32(8) else 0)
+    and @model.max_error == (file.le32(12) else 0)
+    and @model.segments == segments_in(file[layout.header_size..@size])
+}
+
 pub fn Index.record_count(self) -> Size { @model.record_count }
 pub fn Index.segment_count(self) -> Size { @model.segments.size }
 pub fn Index.max_error(self) -> u32 { @model.max_error }
