@@ -9,7 +9,7 @@ import ./index/indexer { default_max_error }
 import ./index/layout { index_size_in, is_archive, segments_in }
 import ./index/lookup
 import ./index/model { covers_all_time, fits_up_to, rank }
-import ./index/records { is_first_at_or_after, times_in }
+import ./index/records { is_first_at_or_after, is_in_order, times_in }
 
 pub type BadRecords = indexer.BadRecords
 pub type Damaged = layout.Damaged
@@ -23,23 +23,61 @@ pub type Window = model.Window
 // be within `max_error` positions.
 pub fn encode(all: [u8], record_size: RecordSize, max_error: u32 = default_max_error) -> List<u8>
     fails BadRecords {
-  // The records follow the index unchanged, and its segments are within the error as stored.
-  claim if succeeds {
-    result.size == index_size_in(result) + all.size and result[index_size_in(result)..] == all
-  }
+  claim succeeds == (all.size % record_size == 0 and times_in(all, record_size).is_sorted())
+  claim if succeeds { is_archive_of(result, all, record_size, max_error) }
 
-  claim if succeeds {
-    segments = segments_in(result[layout.header_size..result.size - all.size])
-    covers_all_time(segments)
-      and fits_up_to(segments, times_in(all, record_size), max_error, Int.max_value())
-  }
-
+  // A new fit starts at the earliest moment, so no first record is out of order.
+  spec times = times_in(all, record_size)
+  prove ([Int.min_value()] + times).is_sorted() == times.is_sorted()
   var builder = Indexer(record_size, max_error)
   builder.add(all)
   var bytes = builder.finish()
+  spec index = bytes
   bytes.reserve_exact(all.size)
   bytes.extend(all)
+  proof index_then_records(bytes, index, all, record_size, max_error)
   bytes
+}
+
+// Whether a file opens, has these records unchanged after its index, and has segments that are
+// within the error at every moment, as they're stored.
+pub spec fn is_archive_of(file: [u8], all: [u8], record_size: RecordSize, max_error: u32) -> Bool {
+  opaque
+
+  size = index_size_in(file)
+  if size + all.size != file.size { return false }
+
+  segments = segments_in(file[layout.header_size..size])
+  is_archive(file)
+    and file.le32(8) == u32(record_size)
+    and file.le32(12) == max_error
+    and file[size..] == all
+    and is_in_order(times_in(all, record_size))
+    and covers_all_time(segments)
+    and fits_up_to(segments, times_in(all, record_size), max_error, Int.max_value())
+}
+
+// What `Indexer.finish` claims is enough to make an archive, once the records follow it.
+proof fn index_then_records(
+  file: [u8],
+  index: [u8],
+  all: [u8],
+  record_size: RecordSize,
+  max_error: u32,
+) {
+  spec times = times_in(all, record_size)
+  spec segments = segments_in(index[layout.header_size..])
+
+  require file == index + all, all.size % record_size == 0, is_in_order(times)
+  require layout.is_index(index, record_size, max_error, times.size)
+  require fits_up_to(segments, times, max_error, Int.max_value())
+
+  claim is_archive_of(file, all, record_size, max_error)
+
+  prove file[..index.size] == index and file[index.size..] == all
+  prove file[layout.header_size..index.size] == index[layout.header_size..]
+  layout.start_is_enough(file, index.size)
+  prove is_archive(file)
 }
 
 // An archive whose bytes are in memory. It borrows them.
@@ -50,6 +88,7 @@ pub fn Archive.open(bytes: [u8]) -> Archive fails Damaged {
   claim never panics
   claim terminates
   claim succeeds == is_archive(bytes)
+  claim if succeeds { result.index.is_stored_in(bytes) and result.bytes == bytes }
 
   Archive { index: Index.decode(bytes, bytes.size), bytes }
 }

@@ -3,7 +3,7 @@
 must not panic
 
 import ./layout { Damaged, file_size_in, has_header, has_segments, index_size_in, segments_in }
-import ./model { Model, Window, rank }
+import ./model { Model, Window, fits_up_to, prediction_is_near, rank }
 import ./records {
   RecordSize, count_before, is_first_at_or_after, is_in_order, time_at, times_in, times_in_part,
 }
@@ -132,6 +132,21 @@ pub spec fn Index.describes(self, file: [u8], moment: Int) -> Bool {
 
   times = times_in(file[@size..], @record_size)
   is_in_order(times) and (@predict(moment) - rank(times, moment)).abs() <= @max_error()
+}
+
+// If a file's segments are within the error as they're stored, so is the index that's read from it.
+pub proof fn stored_index_describes(index: Index, file: [u8], moment: Int) {
+  require file.size == index.file_size, index.is_stored_in(file)
+
+  spec times = times_in(file[index.size..], index.record_size)
+  spec segments = segments_in(file[layout.header_size..index.size])
+
+  require is_in_order(times), fits_up_to(segments, times, index.max_error(), Int.max_value())
+
+  claim index.describes(file, moment)
+
+  prove times.size == index.record_count()
+  prediction_is_near(index.model, times, moment)
 }
 
 // Searching a moment's window is as good as searching the whole file.
