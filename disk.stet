@@ -10,6 +10,7 @@ import system { Disk }
 import ./index/indexer { default_max_error }
 import ./index/layout { decode_header, header_size, index_size_in, is_archive, start_is_enough }
 import ./index/lookup { window_is_enough }
+import ./saving/scratch { PieceSize, Scratch }
 import ./strikes { BadRecords, Damaged, Index, Indexer, RecordSize, Strike }
 
 // A window of up to this many bytes is read onto the stack. With the default error, that's for
@@ -217,57 +218,19 @@ fn save_in_pieces<E>(
     // Without a name, its space is freed however the program ends.
     folder.remove(scratch_name, durable: false)
 
-    var builder = Indexer(record_size, max_error), scratch = Scratch { piece_size }
+    var builder = Indexer(record_size, max_error), parked = Scratch(piece_size)
     fill(batch => {
       // Whatever can fail comes before any change, so the index and the records stay in step even
       // if `fill` catches a failure and carries on.
-      if scratch.pending.size >= piece_size { scratch.flush(file) }
+      parked.make_room(file)
       builder.add(batch)
-      scratch.pending.extend(batch)
+      parked.add(batch)
     })
 
     index = builder.finish()
-    folder.save_with(name, add => scratch.copy_behind(index, file, add))
+    folder.save_with(name, add => parked.copy_behind(index, file, add))
   })
 }
 
-type PieceSize = Size where it > 0
-
 // A piece stays in the processor's cache between its read and its write.
 const default_piece_size = 1 << 18
-
-// The records so far: `written` bytes in a scratch file, and then those that are `pending`.
-type Scratch { piece_size: PieceSize, written: Size = 0, pending: List<u8> = [] }
-
-fn Scratch.flush(edit self, file: grants.File) fails io.Error {
-  file.write_at(@written, @pending)
-  @written += @pending.size
-  @pending.clear()
-}
-
-// Passes `add` the index and then the records, in pieces that start at multiples of the piece size.
-// The system can then cache each piece as one block, which it finds far sooner for a lookup than it
-// would one of many small ones.
-fn Scratch.copy_behind(self, index: [u8], file: grants.File, add: fn([u8]) fails io.Error)
-    fails io.Error {
-  pending_at = index.size + @written
-  total = pending_at + @pending.size
-  var buffer = List.filled(min(@piece_size, total), u8(0))
-  for at in 0..total by @piece_size {
-    edit piece = buffer[..min(@piece_size, total - at)]
-
-    // The piece has some of the index, then of the scratch file, and then of what's pending.
-    first = (index.size - at).clamp(0, piece.size)
-    end = (pending_at - at).clamp(first, piece.size)
-    if first > 0 { piece[..first].copy_from(index[at..at + first]) }
-    if first < end and file.read_at(at + first - index.size, edit piece[first..end]) < end - first {
-      fail file.error(:changed)
-    }
-
-    if end < piece.size {
-      piece[end..].copy_from(@pending[at + end - pending_at..][..piece.size - end])
-    }
-
-    add(piece)
-  }
-}

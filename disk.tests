@@ -2,7 +2,9 @@ import sim
 import system { FakeDisk }
 import tasks
 
-import ./index/timelines { Timeline, binary_search, moments_around, records_for }
+import ./index/timelines {
+  Burst, SmallRecord, Timeline, binary_search, moments_around, records_for,
+}
 
 with Fs, Disk, FileInfo, FileControl = FakeDisk.new()
 
@@ -74,6 +76,17 @@ test "a file with a damaged index is refused" {
   expect open_bytes(bytes) fails Damaged.bad_segments
 }
 
+test "any flipped bit in a file's index is refused, and so is a byte after its records" {
+  bytes = strikes.encode(squares(5), 16, 1)
+  for bit in 0..8 * (bytes.size - 5 * 16) {
+    var damaged = copy bytes
+    damaged[bit / 8] ^= u8(1) << (bit % 8)
+    expect open_bytes(damaged) fails Damaged(_)
+  }
+
+  expect open_bytes(bytes + [0]) fails Damaged.trailing_bytes
+}
+
 test "a file that's cut short after it was opened is refused" {
   bytes = strikes.encode(squares(100), 16, 1)
   reader = open_bytes(bytes)
@@ -102,6 +115,49 @@ test "the pieces may end anywhere in the index or the records" {
   })
 
   expect io.read("storm") == strikes.encode(all, 16, 1)
+}
+
+fn expect_exact_save(all: [u8], size: RecordSize, batch_count: Size, piece_size: PieceSize) {
+  save_in_pieces(grants.writable("."), "storm", size, 2, piece_size, add => {
+    for batch in all.chunks(batch_count * size) { add(batch) }
+  })
+
+  saved = io.read("storm")
+  expect saved.ends_with(all)
+  expect saved == strikes.encode(all, size, 2)
+}
+
+test "a save keeps every byte, whatever the sizes of its records, batches and pieces" (
+  timeline: Timeline,
+  size: SmallRecord,
+  batch_count: u8,
+  piece_size: u8,
+) {
+  expect_exact_save(timeline.noisy_records(size), size, Int(batch_count) + 1, Int(piece_size) + 32)
+}
+
+test "every size of piece, including those that span the index, the scratch file and the rest" {
+  timeline = Timeline { start: -9, bursts: [Burst { strikes: 17, gap_bits: 4 }], seed: 1 }
+  all = timeline.noisy_records(13)
+  batch_count = each(1, 4, 16)
+  for piece_size in 1..=strikes.encode(all, 13, 2).size + 1 {
+    expect_exact_save(all, 13, batch_count, piece_size)
+  }
+}
+
+test "a record may be larger than a piece, and than a small window" {
+  timeline = Timeline { start: 0, bursts: [Burst { strikes: 3, gap_bits: 30 }], seed: 2 }
+  size = default_piece_size + 1
+  all = timeline.noisy_records(size)
+  expect_exact_save(all, size, 1, default_piece_size)
+  expect Reader.open(io.open("storm")).find(timeline.times()[1])?.record == all[size..2 * size]
+}
+
+test "a scratch file that can't all be read back leaves the old file as it was" {
+  io.save("storm", "old")
+  Disk.read_at.answer_next(:ok(0))
+  expect save_small(squares(9)) fails io.Error { reason: :changed, .. }
+  expect io.read_text("storm") == "old" and io.list_names(".") == ["storm"]
 }
 
 test "records that are out of order leave the old file as it was" {

@@ -1,6 +1,4 @@
-import ./index/timelines { Timeline, binary_search, moments_around, records_for }
-
-type SmallRecord = Int where 8 <= it <= 40
+import ./index/timelines { SmallRecord, Timeline, binary_search, moments_around, records_for }
 
 fn position_of(archive: Archive, moment: Int) -> Int? { archive.find(moment)?.position }
 

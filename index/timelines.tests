@@ -55,3 +55,16 @@ pub fn records_for(times: [Int], record_size: Int) -> List<u8> {
 
   records
 }
+
+pub type SmallRecord = Int where 8 <= it <= 40
+
+// The same with random bytes after each timestamp, so that a byte in the wrong place shows.
+pub fn Timeline.noisy_records(self, record_size: Int) -> List<u8> {
+  var rng = random.new(@seed), records = List<u8>()
+  for time in @times() {
+    records.put_le64(u64.wrap(time))
+    for _ in 8..record_size { records.push(u8(rng.below(256))) }
+  }
+
+  records
+}
