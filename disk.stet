@@ -10,8 +10,9 @@ import system { Disk }
 import ./index/indexer { default_max_error }
 import ./index/layout { decode_header, header_size, index_size_in, is_archive, start_is_enough }
 import ./index/lookup { window_is_enough }
-import ./saving/scratch { PieceSize, Scratch }
-import ./strikes { BadRecords, Damaged, Index, Indexer, RecordSize, Strike }
+import ./saving/draft { Draft }
+import ./saving/scratch { PieceSize }
+import ./strikes { BadRecords, Damaged, Index, RecordSize, Strike }
 
 // A window of up to this many bytes is read onto the stack. With the default error, that's for
 // records of up to 24 bytes.
@@ -218,17 +219,9 @@ fn save_in_pieces<E>(
     // Without a name, its space is freed however the program ends.
     folder.remove(scratch_name, durable: false)
 
-    var builder = Indexer(record_size, max_error), parked = Scratch(piece_size)
-    fill(batch => {
-      // Whatever can fail comes before any change, so the index and the records stay in step even
-      // if `fill` catches a failure and carries on.
-      parked.make_room(file)
-      builder.add(batch)
-      parked.add(batch)
-    })
-
-    index = builder.finish()
-    folder.save_with(name, add => parked.copy_behind(index, file, add))
+    var draft = Draft(record_size, max_error, piece_size)
+    fill(batch => draft.add(batch, file))
+    draft.save(folder, name, file)
   })
 }
 

@@ -5,7 +5,7 @@
 
 pub module
 
-import ./index/indexer { default_max_error }
+import ./index/indexer { default_max_error, is_index_of }
 import ./index/layout { index_size_in, is_archive, segments_in }
 import ./index/lookup
 import ./index/model { covers_all_time, fits_up_to, rank }
@@ -57,7 +57,7 @@ pub spec fn is_archive_of(file: [u8], all: [u8], record_size: RecordSize, max_er
     and fits_up_to(segments, times_in(all, record_size), max_error, Int.max_value())
 }
 
-// What `Indexer.finish` claims is enough to make an archive, once the records follow it.
+// An index and then its records make an archive, whether `encode` joins them or a save does.
 proof fn index_then_records(
   file: [u8],
   index: [u8],
@@ -65,17 +65,12 @@ proof fn index_then_records(
   record_size: RecordSize,
   max_error: u32,
 ) {
-  spec times = times_in(all, record_size)
-  spec segments = segments_in(index[layout.header_size..])
-
-  require file == index + all, all.size % record_size == 0, is_in_order(times)
-  require layout.is_index(index, record_size, max_error, times.size)
-  require fits_up_to(segments, times, max_error, Int.max_value())
-
+  require file == index + all, is_index_of(index, all, record_size, max_error)
   claim is_archive_of(file, all, record_size, max_error)
 
   prove file[..index.size] == index and file[index.size..] == all
   prove file[layout.header_size..index.size] == index[layout.header_size..]
+
   layout.start_is_enough(file, index.size)
   prove is_archive(file)
 }

@@ -3,7 +3,7 @@
 import ./fitter { Fitter }
 import ./layout { header_size, is_index, segments_in }
 import ./model { covers_all_time, fits_up_to }
-import ./records { RecordSize, times_in }
+import ./records { RecordSize, is_in_order, times_in }
 
 // Why a batch of records was rejected.
 pub type BadRecords =
@@ -21,9 +21,31 @@ pub BadRecords is Shown {
 
 pub const default_max_error: u32 = 32
 
-pub type Indexer { record_size: RecordSize, fitter: Fitter }
+pub type Indexer { pub readonly record_size: RecordSize, fitter: Fitter }
+
+pub spec fn Indexer.max_error(self) -> u32 { @fitter.max_error }
+
+// Whether these are all of the records so far, as far as their timestamps can tell.
+pub spec fn Indexer.has_added(self, all: [u8]) -> Bool {
+  all.size % @record_size == 0
+    and @fitter.times == times_in(all, @record_size)
+    and is_in_order(@fitter.times)
+}
+
+// Whether the bytes are a sound index for these records, and are within the error at every moment.
+pub spec fn is_index_of(index: [u8], all: [u8], record_size: RecordSize, max_error: u32) -> Bool {
+  times = times_in(all, record_size)
+  all.size % record_size == 0
+    and is_in_order(times)
+    and is_index(index, record_size, max_error, times.size)
+    and fits_up_to(segments_in(index[header_size..]), times, max_error, Int.max_value())
+}
 
 pub fn Indexer.new(record_size: RecordSize, max_error: u32 = default_max_error) -> Indexer {
+  claim result.has_added([])
+    and result.record_size == record_size
+    and result.max_error() == max_error
+
   Indexer { record_size, fitter: Fitter(max_error) }
 }
 
@@ -38,6 +60,7 @@ pub fn Indexer.add(edit self, batch: [u8]) fails BadRecords {
     identical(self, old self)
   }
 
+  claim if is_in_order(old @fitter.times) { is_in_order(@fitter.times) }
   claim @record_size == old @record_size and @fitter.max_error == old @fitter.max_error
 
   if batch.size % @record_size != 0 { fail :partial_record }

@@ -79,3 +79,18 @@ pub proof fn times_in_part(records: [u8], record_size: RecordSize, first: Int, e
   claim times_in(records[first * record_size..end * record_size], record_size)
     == times_in(records, record_size)[first..end]
 }
+
+pub proof fn times_in_both(both: [u8], first: [u8], second: [u8], record_size: RecordSize) {
+  require both == first + second, first.size % record_size == 0, second.size % record_size == 0
+  claim both.size % record_size == 0
+  claim times_in(both, record_size) == times_in(first, record_size) + times_in(second, record_size)
+
+  middle = first.size / record_size
+  end = middle + second.size / record_size
+  prove first.size == middle * record_size and both.size == end * record_size
+  prove both[..middle * record_size] == first
+    and both[middle * record_size..end * record_size] == second
+  prove times_in(both, record_size).size == end
+  times_in_part(both, record_size, 0, middle)
+  times_in_part(both, record_size, middle, end)
+}
