@@ -31,6 +31,13 @@ test "a lookup in a file agrees with a full binary search" (timeline: Timeline, 
   }
 }
 
+test "opening a file reads its header and its index, and none of its records" {
+  reader = open_bytes(strikes.encode(squares(5000), 16, 4))
+  expect Disk.read_at.calls.size == 2
+  expect Disk.read_at.calls[0].result == :ok(header_size)
+  expect Disk.read_at.calls[1].result == :ok(reader.index.size)
+}
+
 test "a lookup makes one read, of its window" {
   max_error = each(u32(4), 49, 50)
   reader = open_bytes(strikes.encode(squares(5000), 16, max_error))
@@ -151,6 +158,19 @@ test "a record may be larger than a piece, and than a small window" {
   all = timeline.noisy_records(size)
   expect_exact_save(all, size, 1, default_piece_size)
   expect Reader.open(io.open("storm")).find(timeline.times()[1])?.record == all[size..2 * size]
+}
+
+test "a save holds less than a piece and a batch of its records in memory" {
+  var added = 0
+  save_in_pieces(grants.writable("."), "storm", 16, 2, 100, add => {
+    for batch in squares(90).chunks(48) {
+      add(batch)
+      added += batch.size
+      expect added - Disk.write_at.calls.sum(call => call.args.data.size) < 100 + 48
+    }
+  })
+
+  expect Disk.read_at.calls.all(call => call.result is some(:ok(size)) and size <= 100)
 }
 
 test "a scratch file that can't all be read back leaves the old file as it was" {

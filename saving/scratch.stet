@@ -26,6 +26,7 @@ pub fn Scratch.add(edit self, batch: [u8]) {
 // Writes what's pending, if that's a piece or more.
 pub fn Scratch.make_room(edit self, file: grants.File) fails io.Error {
   claim @records == old @records
+  claim if succeeds { @pending.size < @piece_size }
 
   // A byte is only ever written at its own offset, and doesn't count until its write has succeeded.
   claim never uses files except [grants.File.write_at]
