@@ -3,9 +3,9 @@
 import io
 
 import ./disk { Reader, file_holds }
-import ./index/layout { header_size, is_archive, start_is_enough }
+import ./index/indexer { is_index_of }
+import ./index/layout { header_size, index_starts_file, is_archive, start_is_enough }
 import ./index/lookup { stored_index_describes }
-import ./index/model { rank }
 import ./index/records { is_first_at_or_after, times_in }
 import ./strikes { Archive, RecordSize, Strike, encode, is_archive_of }
 
@@ -28,7 +28,6 @@ pub fn round_trip(all: [u8], record_size: RecordSize, max_error: u32, moment: In
   // The opened archive has the same records, and the index that was fitted to them.
   prove bytes[archive.index.size..] == all and archive.index.record_size == record_size
   proof stored_index_describes(archive.index, bytes, moment)
-  prove (archive.index.predict(moment) - rank(times, moment)).abs() <= max_error
   archive.find(moment)
 }
 
@@ -42,7 +41,22 @@ pub fn opens_when_cut(bytes: [u8], size: Size) -> Bool {
   true
 }
 
-// A file that holds what `encode` made opens, and finds the right strike, unless the disk fails.
+// The index and the records that a save joins make an archive, just as `encode` does.
+pub proof fn index_then_records(
+  file: [u8],
+  index: [u8],
+  all: [u8],
+  record_size: RecordSize,
+  max_error: u32,
+) {
+  require file.size <= 1 << 48  // No list holds more.
+  require file == index + all, is_index_of(index, all, record_size, max_error)
+  claim is_archive_of(file, all, record_size, max_error)
+
+  index_starts_file(file, index, all)
+}
+
+// A file that holds such an archive opens, and finds the right strike, unless the disk fails.
 pub fn find_in_file(
   take file: io.File,
   contents: [u8],

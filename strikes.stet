@@ -5,7 +5,7 @@
 
 pub module
 
-import ./index/indexer { default_max_error, is_index_of }
+import ./index/indexer { default_max_error }
 import ./index/layout { index_size_in, is_archive, segments_in }
 import ./index/lookup
 import ./index/model { covers_all_time, fits_up_to, rank }
@@ -23,19 +23,18 @@ pub type Window = model.Window
 // be within `max_error` positions.
 pub fn encode(all: [u8], record_size: RecordSize, max_error: u32 = default_max_error) -> List<u8>
     fails BadRecords {
-  claim succeeds == (all.size % record_size == 0 and times_in(all, record_size).is_sorted())
+  spec times = times_in(all, record_size)
+
+  claim succeeds == (all.size % record_size == 0 and times.is_sorted())
   claim if succeeds { is_archive_of(result, all, record_size, max_error) }
 
   // A new fit starts at the earliest moment, so no first record is out of order.
-  spec times = times_in(all, record_size)
   prove ([Int.min_value()] + times).is_sorted() == times.is_sorted()
   var builder = Indexer(record_size, max_error)
   builder.add(all)
   var bytes = builder.finish()
-  spec index = bytes
   bytes.reserve_exact(all.size)
   bytes.extend(all)
-  proof index_then_records(bytes, index, all, record_size, max_error)
   bytes
 }
 
@@ -55,24 +54,6 @@ pub spec fn is_archive_of(file: [u8], all: [u8], record_size: RecordSize, max_er
     and is_in_order(times_in(all, record_size))
     and covers_all_time(segments)
     and fits_up_to(segments, times_in(all, record_size), max_error, Int.max_value())
-}
-
-// An index and then its records make an archive, whether `encode` joins them or a save does.
-proof fn index_then_records(
-  file: [u8],
-  index: [u8],
-  all: [u8],
-  record_size: RecordSize,
-  max_error: u32,
-) {
-  require file == index + all, is_index_of(index, all, record_size, max_error)
-  claim is_archive_of(file, all, record_size, max_error)
-
-  prove file[..index.size] == index and file[index.size..] == all
-  prove file[layout.header_size..index.size] == index[layout.header_size..]
-
-  layout.start_is_enough(file, index.size)
-  prove is_archive(file)
 }
 
 // An archive whose bytes are in memory. It borrows them.

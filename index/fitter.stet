@@ -184,7 +184,6 @@ inline fn Fitter.narrow_to(edit self, cone: Cone, run: [u8], record_size: Record
   claim @times == old @times + added and @latest == added[run_size - 1]
   claim @max_error == old @max_error and @closed == old @closed
 
-  prove added.size == run_size and is_in_order(steps)
   spec highest_line = Segment { ..@open, slope: @highest_slope }
   proof run_is_never_low(@open, cone.lowest, @line(), @times, @latest, added)
   proof run_is_never_high(highest_line, cone.highest, @line(), @times, @latest, added)

@@ -242,6 +242,18 @@ pub proof fn start_is_enough(file: [u8], size: Int) {
   claim index_size_in(start) == index_size_in(file) and file_size_in(start) == file_size_in(file)
   claim start.le32(8) == file.le32(8) and start.le32(12) == file.le32(12)
   claim if size == index_size_in(file) { has_segments(start) == has_segments(file) }
+}
 
-  prove start[..7] == file[..7] and start[..36] == file[..36] and start[40..size] == file[40..size]
+// An index reads the same with its records behind it.
+pub proof fn index_starts_file(file: [u8], index: [u8], all: [u8]) {
+  require file == index + all, index.size == index_size_in(index)
+  claim index_size_in(file) == index.size and file_size_in(file) == file_size_in(index)
+  claim has_header(file) == has_header(index) and has_segments(file) == has_segments(index)
+  claim file.le32(8) == index.le32(8) and file.le32(12) == index.le32(12)
+  claim file[header_size..index.size] == index[header_size..] and file[index.size..] == all
+
+  // With this step, the lemma below is about `index` itself.
+  prove file[..index.size] == index
+
+  start_is_enough(file, index.size)
 }

@@ -145,7 +145,6 @@ pub proof fn stored_index_describes(index: Index, file: [u8], moment: Int) {
 
   claim index.describes(file, moment)
 
-  prove times.size == index.record_count()
   prediction_is_near(index.model, times, moment)
 }
 
@@ -161,9 +160,7 @@ pub proof fn window_is_enough(index: Index, file: [u8], moment: Int) {
 
   all = file[index.size..]
   times = times_in(all, index.record_size)
-  prove bytes == all[window.first * index.record_size..window.end * index.record_size]
   times_in_part(all, index.record_size, window.first, window.end)
-  prove times.size == index.record_count()
   if is_in_order(times) {
     rank_is_first(times, moment)
     prove times_in(bytes, index.record_size).is_sorted()

@@ -123,6 +123,4 @@ pub proof fn prediction_is_near(model: Model, times: [Int], moment: Int) {
   require times.size == model.record_count
   require fits_up_to(model.segments, times, model.max_error, Int.max_value())
   claim -Int(model.max_error) <= model.predict(moment) - rank(times, moment) <= model.max_error
-
-  prove serves(model.segments, model.guide.find(model.segments, moment), moment)
 }

@@ -87,10 +87,6 @@ pub proof fn times_in_both(both: [u8], first: [u8], second: [u8], record_size: R
 
   middle = first.size / record_size
   end = middle + second.size / record_size
-  prove first.size == middle * record_size and both.size == end * record_size
-  prove both[..middle * record_size] == first
-    and both[middle * record_size..end * record_size] == second
-  prove times_in(both, record_size).size == end
   times_in_part(both, record_size, 0, middle)
   times_in_part(both, record_size, middle, end)
 }

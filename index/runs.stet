@@ -76,11 +76,7 @@ pub inline fn cone_for(
   }
 
   var times = [latest; run_size + 1], falls = 0
-  for i in 0..run_size {
-    invariant every j in 0..=i { times[j] == steps[j] }
-
-    times[i + 1] = time_at(run, record_size, i)
-  }
+  for i in 0..run_size { times[i + 1] = time_at(run, record_size, i) }
 
   for i in 0..run_size {
     invariant 0 <= falls <= 1 and (falls == 1 or every j in 0..i { times[j] <= times[j + 1] })
@@ -92,7 +88,6 @@ pub inline fn cone_for(
   if ticks_between(line.start, times[run_size]) >= exact_limit { return none }
 
   prove times[..] == steps
-  prove steps.is_sorted()
   (low, high) = line.tightest_quotients(times)
   lowest = try raise_to(so_far.lowest, low)
   highest = try lower_to(so_far.highest, high)
@@ -107,25 +102,13 @@ inline fn Line.tightest_quotients(self, times: Times) -> (F64, F64) {
   claim @is_most_needed(times, result.0) and @is_least_allowed(times, result.1)
 
   var ticks = [F64(times[0] - @start); run_size + 1]
-  for i in 0..run_size {
-    invariant every j in 0..=i { ticks[j] == F64(times[j] - @start) }
-    invariant every j in 0..=i { identical(ticks[j], F64(times[j] - @start)) }
-
-    ticks[i + 1] = F64(times[i + 1] - @start)
-  }
+  for i in 0..run_size { ticks[i + 1] = F64(times[i + 1] - @start) }
 
   var needed = [0.0; lanes], limit = [F64.infinity(); lanes], least_rise = [0.0; lanes]
-  for lane in 0..lanes {
-    invariant every k in 0..lane { least_rise[k] == F64(@rise + k - @max_error) }
-
-    proof sum_is_exact(F64(@rise - @max_error), @rise - @max_error, lane)
-    least_rise[lane] = F64(@rise - @max_error) + F64(lane)
-  }
+  for lane in 0..lanes { least_rise[lane] = F64(@rise - @max_error) + F64(lane) }
 
   width = F64(2 * Int(@max_error) + 1)
   for row in 0..run_size / lanes {
-    invariant every k in 0..lanes { @is_lane(times, k, row, least_rise[k], needed[k], limit[k]) }
-
     for lane in 0..lanes {
       invariant every k in 0..lanes {
         @is_lane(times, k, if k < lane { row + 1 } else { row }, least_rise[k], needed[k], limit[k])

@@ -49,8 +49,6 @@ proof fn rank_with_run(times: [Int], latest: Int, added: [Int], moment: Int) {
       and steps[i] < moment <= steps[i + 1]
   }
 
-  prove added == steps[1..]
-  prove every time in added { time >= latest }
   rank_is_first(added, moment)
 }
 
@@ -67,9 +65,6 @@ proof fn run_leaves_closed(
     end <= latest,
     is_in_order([latest] + added)
   claim fits_up_to(closed, times + added, max_error, end - 1)
-
-  prove every i in 0..added.size { ([latest] + added)[0] <= ([latest] + added)[i + 1] }
-  prove every moment in Int.min_value()..end { rank(times + added, moment) == rank(times, moment) }
 }
 
 // A line that's high enough at the start of each step is high enough all along it.
@@ -94,12 +89,6 @@ proof fn run_is_never_low(
     height(narrowed, moment) >= rank(times + added, moment) - line.max_error
   } by {
     rank_with_run(times, latest, added, moment)
-    if moment <= latest {
-      steeper_is_higher(open, narrowed, moment)
-    } else {
-      i = rank(added, moment)
-      stays_above(narrowed, ([latest] + added)[i] + 1, moment, line.rise + i - line.max_error)
-    }
   }
 }
 
@@ -125,27 +114,5 @@ proof fn run_is_never_high(
     height(narrowed, moment) <= rank(times + added, moment) + line.max_error
   } by {
     rank_with_run(times, latest, added, moment)
-    if moment <= latest {
-      steeper_is_higher(narrowed, open, moment)
-    } else {
-      i = rank(added, moment)
-      stays_below(narrowed, moment, ([latest] + added)[i + 1], line.rise + i + line.max_error)
-    }
   }
-}
-
-proof fn steeper_is_higher(line: Segment, steeper: Segment, moment: Int) {
-  require steeper.start == line.start, steeper.position == line.position
-  require steeper.slope >= line.slope, moment >= line.start
-  claim height(steeper, moment) >= height(line, moment)
-}
-
-proof fn stays_above(line: Segment, first: Int, moment: Int, rise: Int) {
-  require line.start <= first <= moment, (first - line.start) * line.slope >= rise * slope_one
-  claim height(line, moment) >= line.position + rise
-}
-
-proof fn stays_below(line: Segment, moment: Int, last: Int, rise: Int) {
-  require line.start <= moment <= last, (last - line.start) * line.slope < (rise + 1) * slope_one
-  claim height(line, moment) <= line.position + rise
 }

@@ -76,11 +76,6 @@ proof fn sum_is_exact(float: F64, whole: Int, more: Int) {
   prove F64(whole) + F64(more) == F64(whole + more)
 }
 
-proof fn whole_is_exact(whole: Int) {
-  require 0 <= whole < 2 * exact_limit
-  claim Int(F64(whole)) == whole
-}
-
 // The floats of one step are its two quotients.
 proof fn step_quotients(line: Line, times: Times, i: Int, least_rise: F64) {
   require line.fits_floats(times), 0 <= i < run_size
@@ -99,6 +94,7 @@ proof fn step_quotients(line: Line, times: Times, i: Int, least_rise: F64) {
   quotient_is_positive(line.rise + i + line.max_error + 1, times[i + 1] - line.start)
 }
 
+// One pass of the vector loop takes a lane through another row.
 proof fn next_row(
   line: Line,
   times: Times,
@@ -156,7 +152,8 @@ proof fn quotient_is_positive(rise: Int, ticks: Int) {
   claim ticks > 0 or F64(rise) / F64(ticks) == F64.infinity()
 }
 
-// The margin covers the rounding of a division, and of the product that applies it.
+// The margin covers the rounding of a division, and of the product that applies it. The floats
+// have names of their own, so that the prover doesn't allow for a rounding in each conversion.
 proof fn margin_is_enough(rise: Int, ticks: Int, slope: Int, x: F64, y: F64, z: F64) {
   require 1 <= rise < 2 * exact_limit, 1 <= ticks <= exact_limit, 1 <= slope <= exact_limit + 1
   require x == F64(rise), y == F64(ticks), z == F64(slope)
@@ -173,9 +170,6 @@ proof fn slope_beyond_margin(rise: Int, ticks: Int, slope: Int) {
   claim if quotient * just_over_one < F64(slope) { ticks * slope > rise * slope_one }
   claim if quotient * just_under_one >= F64(slope) { ticks * slope < rise * slope_one }
 
-  whole_is_exact(rise)
-  whole_is_exact(ticks)
-  whole_is_exact(slope)
   margin_is_enough(rise, ticks, slope, F64(rise), F64(ticks), F64(slope))
 }
 
@@ -187,7 +181,6 @@ proof fn over_true_quotient(rise: Int, ticks: Int, quotient: F64, slope: Int) {
   over = min(slope, exact_limit + 1)
   prove F64(rise) / F64(ticks) * just_over_one < F64(over)
   slope_beyond_margin(rise, ticks, over)
-  prove ticks * over > rise * slope_one
 }
 
 proof fn under_true_quotient(rise: Int, ticks: Int, quotient: F64, slope: Int) {
@@ -200,6 +193,7 @@ proof fn under_true_quotient(rise: Int, ticks: Int, quotient: F64, slope: Int) {
   if slope > 0 { slope_beyond_margin(rise, ticks, slope) }
 }
 
+// A slope that's over the largest quotient suits every step, and one that's under it fails a step.
 proof fn high_enough_by_quotient(line: Line, times: Times, quotient: F64, slope: Slope) {
   require line.fits_floats(times), line.is_most_needed(times, quotient)
   claim if quotient <= 0.0 or is_over(slope, quotient) { line.is_high_enough(times, slope) } by {
@@ -230,6 +224,7 @@ proof fn high_enough_by_quotient(line: Line, times: Times, quotient: F64, slope:
   }
 }
 
+// The same for the smallest quotient, the other way around.
 proof fn low_enough_by_quotient(line: Line, times: Times, quotient: F64, slope: Slope) {
   require line.fits_floats(times), line.is_least_allowed(times, quotient)
   claim if is_under(slope, quotient) { line.is_low_enough(times, slope) } by {
