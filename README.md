@@ -73,18 +73,43 @@ It times a season's archive of 100 million 16-byte strikes, with lookups one at 
 It peaks at 3.25 GB, of which 3.2 GB are the caller's records and the encoded archive.
 
 ## What's proved
-These hold for any number of records and any timestamps, as long as memory lasts.
-- Any records in time order make an archive in memory that opens, and that holds them unchanged. Other records are rejected.
-- For any moment, an answer from that archive's `find` is the first strike at or after it, with that record's bytes, or none if there isn't one. The only failure that it could give is `:wrong_index`. That it never does is only tested.
+These hold for any timestamps, and for any archive of up to 256 TiB, as long as memory lasts.
+
+**The error bound**
+- For every moment, the segments as they're stored predict its position to within `max_error`, after rounding. That's so for `encode`, `Indexer` and `disk.save`, however the records were batched, and after a rejected batch.
+- That covers the fit that callers get, which takes most records 32 at a time, in floats. Whenever the floats give a range of slopes, it's exactly the range that integers would. When they can't tell, those records are fitted one at a time.
+
+**In memory**
+- Any records in time order make an archive that opens, and that holds them unchanged. Other records are rejected.
+- For any moment, that archive's `find` gives the first strike at or after it, with that record's bytes, or none if there isn't one. It never fails.
 - A lookup's window has at most `2 * max_error + 2` records.
-- An archive in memory opens exactly when its header and segments are possible and match their CRC-32s, and it has the size that its header gives. So one that's cut short never opens.
+- An archive opens exactly when its header and segments are possible and match their CRC-32s, and it has the size that its header gives. So one that's cut short never opens.
 - No bytes can make `Archive.open` or `Archive.find` panic or loop forever.
 
-## What's checked on every lookup
-An index can have good checksums and still not describe its records. Each lookup checks its answer against the edges of its window, and fails with `:wrong_index` if they don't confirm it. It's proved that, with this check, no index can make `Archive.find` give a wrong answer about records that are in order.
+**Reading a file.** The first four suppose that nothing writes the file during a call, or overwrites it once it's open. Any call may also fail with the disk's `io.Error`.
+- `Reader.open` accepts exactly the archives that `Archive.open` does, and gets the index that the file stores.
+- In a file that holds an archive like `encode`'s, `find` gives the first strike at or after the moment, with that record's bytes, or none if there isn't one. That's so for windows of any size.
+- `records` returns the file's bytes for those positions, and only refuses if the file ends too soon.
+- If the file is cut short after it's opened, `find` still gives the right strike, or fails.
+- `find` reads the file at most once, and asks for just its window.
+- No file can make `open`, `find` or `records` panic. Asking `records` for positions beyond the record count does.
+
+**Saving a file**
+- The records to be saved are exactly the batches that were accepted, in order, and the index is fitted to those. A batch that's rejected, or whose write fails, adds nothing.
+- Each byte that goes to the scratch file is written at its own offset, and only leaves memory once that write has succeeded.
+- If the scratch file gives back what was written, the pieces that go to the new file are the index and then those records, with no byte changed, skipped or repeated. Together they're an archive like `encode`'s. A save only succeeds once every piece has been taken.
+
+Those three are proved of saving/, and stop where it hands each piece to std's `save_with`. The few lines of `disk.save` that open the scratch file and pass the batches on are only tested.
+
+## What's checked at run time
+An index can have good checksums and still not describe its records. Each lookup checks its answer against the edges of its window, and fails with `:wrong_index` if they don't confirm it. It's proved that, with this check, no index can make either `find` give a wrong answer about records that are in order.
+
+Fitting and saving aren't proved never to panic. They keep some guards, such as those on their counts, and the proofs above are about the calls that return.
 
 ## What's only tested
-- That the stored segments predict every moment's position to within `max_error`, after rounding, and so that a sound archive never gives `:wrong_index`. The bound is proved for the plain fit, which takes a record at a time. But the package fits most records 32 at a time, in floats (index/runs.stet), and only tests show that this gives the same segments, however the records are batched.
-- Files. `disk` uses the same fit, checks and search, but moving their bytes is only tested: against a full binary search, and with simulated crashes, power cuts, failing disks and saves at the same time. So is the single read for each lookup.
+- That a save of records in order succeeds on a working disk, and that its bytes reach the file. That's tried with many sizes of record, batch and piece.
+- That a save which fails or is cut off leaves a whole archive, either the old one or the new. That's tried with simulated crashes, power cuts, failing disks and saves at the same time.
+- That a save holds few records in memory, and that opening a file reads none.
+- That the segments are the very same however the records are batched, and the same as those of a fit that takes a record at a time.
 - That the checksums notice damage. Every single flipped bit in a sample index is refused. About one in four billion random corruptions would pass a CRC-32.
-- How small the index is, and how fast anything runs.
+- How small the index is, how often the floats give an answer, and how fast anything runs.
