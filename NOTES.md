@@ -1,8 +1,7 @@
 # Notes
 
 ## Open questions
-- **Does "one pass" forbid copying?** The index goes ahead of the records, and its size isn't known until the last one has come. We take "one pass" to mean that the caller supplies each record once, and that the fit never goes back further than the run of 32 records that it has in hand. Saving a file parks the records in a scratch file, and then copies them in behind the index.
-- **Should damaged records be refused too?** The spec names truncated files and damaged indexes. Checking the records would mean reading far more than a lookup's window, so they have no checksum.
+None.
 
 ## Rules that must always hold
 1. Whatever moment I ask for, I get the first strike at or after it, or none if there isn't one, just as a full binary search would tell me.
@@ -11,6 +10,9 @@
 4. A truncated file or a damaged index is refused. It never gives me a wrong strike, and never crashes my program.
 5. The archive holds exactly the records that I gave it. If they're out of order, or the save fails, I'm told, and my old file is still whole.
 6. A billion strikes fit, at any timestamps, and I don't need the memory to hold them.
+7. I supply each record once, which is what the spec's "one pass" means. A save may park the records and copy them, and the fit may look again at the short run that it has in hand.
+8. Damage to the records themselves needn't be noticed, so rules 1 and 2 are about records that are as I saved them. README.md says plainly that such damage can make a lookup fail, or give a wrong strike with no warning.
+9. My own program, in a folder of its own, can add the package as README.md says, and then build and use everything that README.md offers, with only the permissions that it names. README.md's example runs there as shown.
 
 ## Other rules
 - Of several strikes that share a moment, a lookup finds the one that was added first.

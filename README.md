@@ -45,7 +45,9 @@ A record has a fixed size. Its first 8 bytes are a signed little-endian timestam
 | Read on from a strike that you found | `records(first, end)`, on either kind of archive |
 | Write to storage of your own | `strikes.Indexer`. An archive is what its `finish` returns, followed by the records |
 
-Records that are out of order fail with `BadRecords`, and a truncated file or a damaged index with `Damaged`. The records themselves have no checksum. index/layout.stet describes the file, and index/fitter.stet the fit.
+Records that are out of order fail with `BadRecords`, and a truncated file or a damaged index with `Damaged`. index/layout.stet describes the file, and index/fitter.stet the fit.
+
+**Damage to the records themselves isn't checked for,** since they have no checksum. It can make a lookup fail, or give a wrong strike, or none, with no warning.
 
 ## The demo
     stet build src/demo/main.stet -o tmp/demo
