@@ -1,0 +1,43 @@
+# Helpers for scripts that use the package as its users do: from a separate program, outside the
+# project. A package is held to rules there that the project's own programs aren't.
+# The steps are read from README.md, so that it's README.md that they test.
+set -e
+project=$PWD
+folder=$(mktemp -d)
+trap 'rm -r "$folder"' EXIT
+
+# Prints README.md's first block of code in the language $1.
+readme_block() {
+  awk -v start="\`\`\`$1" '$0 == start { inside = 1; next } inside && /^```/ { exit } inside' \
+    "$project/README.md"
+}
+
+# Prints the first piece of inline code in README.md that starts with $1, and fails if there's none.
+readme_says() {
+  grep -o "\`$1[^\`]*\`" "$project/README.md" | head -n 1 | tr -d '`' | grep .
+}
+
+# Goes to a new, empty program named $1, and adds the package to it.
+new_program() {
+  mkdir -p "$folder/$1/src"
+  cd "$folder/$1"
+  head -n 1 "$project/package.stet" > package.stet
+  echo 'fn main() {}' > src/main.stet
+  command=$(readme_says 'stet add DIR ')
+  package=${command#stet add DIR }
+  stet add "$project" "$package"
+}
+
+# Gives the program the permissions that README.md names for using files.
+allow_files() {
+  grant=$(readme_says 'may use ')
+  echo "  $grant" >> package.stet
+}
+
+# Builds and runs the program, which has to print exactly the standard input.
+expect_output() {
+  cat > expected
+  stet build
+  tmp/main > printed
+  diff expected printed
+}

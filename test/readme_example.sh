@@ -1,0 +1,9 @@
+#!/bin/sh
+# README.md's example, pasted into a separate program, runs as shown.
+. test/importers/setup.sh
+
+new_program example
+allow_files
+readme_block stet > src/main.stet
+readme_block text | expect_output
+test "$(wc -c < july.strikes)" -eq 112
