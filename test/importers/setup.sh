@@ -28,6 +28,11 @@ new_program() {
   stet add "$project" "$package"
 }
 
+# Prints the project's program $1 as it would be written outside, where it imports the package.
+as_importer() {
+  sed "s|^import strikes|import $package|" "$project/$1"
+}
+
 # Gives the program the permissions that README.md names for using files.
 allow_files() {
   grant=$(readme_says 'may use ')

@@ -1,0 +1,24 @@
+// Uses each call that README.md offers with no permissions. test/importers.sh runs it as a separate
+// program.
+
+import strikes { Archive, Indexer }
+
+fn main() {
+  var all = List<u8>()
+  for time in [100, 250, 250, 900] { all.put_le64(u64(time)) }
+
+  bytes = strikes.encode(all, 8)
+  archive = Archive.open(bytes)
+  for moment in [200, 901] {
+    Console.print(match archive.find(moment) {
+      some(strike) => "{moment}: strike {strike.position}, at {strike.time}"
+      none => "{moment}: none"
+    })
+  }
+
+  Console.print("1 up to 4: {archive.records(1, 4).chunks(8).map(record => record.load_le64(0))}")
+
+  var indexer = Indexer(8)
+  indexer.add(all)
+  Console.print("an index and its records give the same bytes: {indexer.finish() + all == bytes}")
+}
