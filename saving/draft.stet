@@ -3,8 +3,8 @@
 import grants
 import io
 
-import /index/indexer { BadRecords, Indexer, is_index_of }
-import /index/records { RecordSize, times_in_both }
+import ../index/indexer { BadRecords, Indexer, is_index_of }
+import ../index/records { RecordSize, times_in_both }
 import ./scratch { PieceSize, Scratch }
 
 // A proof can only read timestamps from as many bytes as a list could hold, which is 256 TiB.
