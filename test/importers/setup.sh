@@ -17,12 +17,11 @@ readme_says() {
   grep -o "\`$1[^\`]*\`" "$project/README.md" | head -n 1 | tr -d '`' | grep .
 }
 
-# Goes to a new, empty program named $1, and adds the package to it.
+# Goes to a new, empty program named $1, and adds the package to it. As `stet new` makes it, it may
+# access nothing.
 new_program() {
-  mkdir -p "$folder/$1/src"
+  stet new "$folder/$1" tool empty
   cd "$folder/$1"
-  head -n 1 "$project/package.stet" > package.stet
-  echo 'fn main() {}' > src/main.stet
   command=$(readme_says 'stet add DIR ')
   package=${command#stet add DIR }
   stet add "$project" "$package"
