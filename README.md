@@ -3,7 +3,11 @@
 A file format for time-sorted lightning records, with a small learned index ahead of them. The index is a list of straight-line segments, fitted in one pass, that predict a record's position from a moment to within an error that you choose. A lookup makes one prediction, reads the small window around it, and returns the first strike at or after the moment.
 
 ## Using it
-Add the package with `stet add DIR weather/strikes`, where DIR is this folder. To use files, put `may use Random, files` below its entry in your package.stet. This is examples/basic.stet:
+Add the package with `stet add DIR weather/strikes`, where DIR is this folder. Archives in memory need no permissions. To use files, add two indented lines to your package.stet:
+- Put `may use Random, files` below the package's entry.
+- Put `may edit .` below your program's `limits` line, if it has one, as it does after `stet new`. That's for archives in the current folder, so name your own folder if they're elsewhere.
+
+This is examples/basic.stet:
 
 ```stet
 import grants
@@ -109,6 +113,7 @@ An index can have good checksums and still not describe its records. Each lookup
 Fitting and saving aren't proved never to panic. They keep some guards, such as those on their counts, and the proofs above are about the calls that return.
 
 ## What's only tested
+- That a separate program can add the package, and use each call under "Using it" with just the permissions named there. The scripts in test/ take those steps, and the example, from this page.
 - That a save of records in order succeeds on a working disk, and that its bytes reach the file. That's tried with many sizes of record, batch and piece.
 - That a save which fails or is cut off leaves a whole archive, either the old one or the new. That's tried with simulated crashes, power cuts, failing disks and saves at the same time.
 - That a save holds few records in memory, and that opening a file reads none.

@@ -35,7 +35,10 @@ as_importer() {
 # Gives the program the permissions that README.md names for using files.
 allow_files() {
   grant=$(readme_says 'may use ')
-  echo "  $grant" >> package.stet
+  limit=$(readme_says 'may edit ')
+  awk -v grant="  $grant" -v limit="  $limit" \
+    '{ print } /^package / { print grant } /^limits / { print limit }' package.stet > allowed
+  mv allowed package.stet
 }
 
 # Builds and runs the program, which has to print exactly the standard input.
