@@ -242,3 +242,10 @@ test "saves at the same time don't mix their records" {
   expect versions.any(all => found == strikes.encode(all, 16))
   expect io.list_names(".") == ["storm"]
 }
+
+test "a save that starts after its deadline leaves nothing behind" {
+  io.save("storm", "old")
+  expect tasks.limit_waits(0s, () => save_small(squares(9))) fails io.Error(_)
+  expect io.read_text("storm") == "old"
+  expect io.list_names(".") == ["storm"]
+}
