@@ -249,3 +249,34 @@ test "a save that starts after its deadline leaves nothing behind" {
   expect io.read_text("storm") == "old"
   expect io.list_names(".") == ["storm"]
 }
+
+// The records come slowly, as they would from a sensor.
+fn save_slowly(all: [u8]) {
+  _ = tasks.sleep(1ms)
+  save_in_pieces(grants.writable("."), "storm", 16, default_max_error, 40, add => {
+    for batch in all.chunks(48) {
+      add(batch)
+      _ = tasks.sleep(1ms)
+    }
+  })
+}
+
+test "whenever its task is canceled or runs out of time, a save leaves only a whole archive" {
+  (before, after) = (squares(3), squares(9))
+  save_all(before, 16)
+  deadline = 1ms * each(0..6)
+
+  // A disk that fails or stalls may refuse the removal itself, and then the file has to stay.
+  is_saved = simulate(only: [:cancel], () => {
+    tasks.isolated(() => tasks.limit_waits(deadline, () => save_slowly(after))) catch _ {
+      return false
+    }
+
+    true
+  })
+
+  expect io.list_names(".") == ["storm"]
+  found = io.read("storm")
+  expect found == strikes.encode(after, 16)
+    or (not is_saved and found == strikes.encode(before, 16))
+}
