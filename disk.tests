@@ -280,3 +280,13 @@ test "whenever its task is canceled or runs out of time, a save leaves only a wh
   expect found == strikes.encode(after, 16)
     or (not is_saved and found == strikes.encode(before, 16))
 }
+
+test "a save to a folder that's missing fails before it takes any records" {
+  var is_asked = false
+  expect save(grants.writable("."), "2027/july", 16, add => {
+    is_asked = true
+    add(squares(9))
+  }) fails io.Error { path: "2027/july", reason: :missing, .. }
+
+  expect not is_asked
+}
