@@ -290,3 +290,44 @@ test "a save to a folder that's missing fails before it takes any records" {
 
   expect not is_asked
 }
+
+test "a save takes records only if its name can be saved, and then writes just that name" {
+  io.make_folders("2026")
+  io.save("old", "old")
+  io.save("locked", "old")
+  Fs.denied.push("locked")
+  name = each(
+    "new",
+    "old",
+    " spaced ",
+    "2026/july",
+    "2026",
+    "2027/july",
+    "old/july",
+    "locked",
+    "",
+    ".",
+    "./july",
+    "../july",
+    "/tmp/july",
+    "x".repeat(256),
+  )
+
+  (folder, all) = (grants.writable("."), squares(9))
+  var expected = copy Fs.files, is_asked = false, failure: io.Error? = none
+  save(folder, name, 16, add => {
+    is_asked = true
+    add(all)
+  }) catch io.Error(e) {
+    failure = e
+  }
+
+  expect is_asked == (failure is none)
+  if is_asked { expected[name] = strikes.encode(all, 16) }
+  expect Fs.files == expected
+
+  // It refuses no name that a plain save would accept.
+  if failure is some(refusal) {
+    expect folder.save(name, "") fails io.Error(e) and e == refusal
+  }
+}
