@@ -22,4 +22,5 @@ None.
 - A file with bytes after its last record is refused, as is one of an unknown version.
 - If a file is cut short after it's opened, a read that reaches the missing part fails with `:truncated`, and other lookups still work.
 - A save replaces any file of that name. A new file gets the permissions of the caller's `grants.writable`, which by default make it private.
+- A save whose name can't be saved, as when its folder is missing, fails before it takes any records.
 - A save that's canceled or runs out of time leaves no other file behind. A crash or a failing disk in its first instant may leave an empty `strikes-….scratch` file, which is safe to delete.

@@ -191,7 +191,8 @@ inline fn read_into(file: io.File, start: Size, edit bytes: [u8]) fails Damaged 
 }
 
 // Saves an archive of the records that `fill` passes to the function that it's given, in time order
-// and any number at a time. A call of that function that fails has added nothing.
+// and any number at a time. A call of that function that fails has added nothing. If the name can't
+// be saved, this fails without calling `fill`.
 //
 // The file is replaced all at once, so a failure or a crash never leaves part of an archive. The
 // records wait in a scratch file until the index is known, so the folder needs room for them twice.
@@ -214,6 +215,9 @@ fn save_in_pieces<E>(
   piece_size: PieceSize,
   fill: fn(fn([u8]) fails BadRecords | io.Error) fails E | BadRecords | io.Error,
 ) fails E | BadRecords | io.Error {
+  // The caller may not be able to supply its records again.
+  check_can_save(folder, name)
+
   scratch_name = "strikes-{codec.hex(Random.bytes(16))}.scratch"
   folder.with_open(scratch_name, durable: false, file => {
     // Without a name, its space is freed however the program ends. A canceled task can still create
@@ -225,6 +229,13 @@ fn save_in_pieces<E>(
     draft.save(folder, name, file)
   })
 }
+
+// Begins a save and abandons it, which tries the name and leaves any old file as it was.
+fn check_can_save(folder: grants.Writable, name: Str) fails io.Error {
+  folder.save_with(name, _ => { fail Abandoned {} }) catch Abandoned(_) {}
+}
+
+type Abandoned {}
 
 // A piece stays in the processor's cache between its read and its write.
 const default_piece_size = 1 << 18
