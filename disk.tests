@@ -243,9 +243,15 @@ test "saves at the same time don't mix their records" {
   expect io.list_names(".") == ["storm"]
 }
 
-test "a save that starts after its deadline leaves nothing behind" {
+test "a save that starts after its deadline takes no records, and leaves nothing behind" {
   io.save("storm", "old")
-  expect tasks.limit_waits(0s, () => save_small(squares(9))) fails io.Error(_)
+  var is_asked = false
+  expect tasks.limit_waits(0s, () => save(grants.writable("."), "storm", 16, add => {
+    is_asked = true
+    add(squares(9))
+  })) fails io.Error(_)
+
+  expect not is_asked
   expect io.read_text("storm") == "old"
   expect io.list_names(".") == ["storm"]
 }
