@@ -220,9 +220,12 @@ fn save_in_pieces<E>(
 
   scratch_name = "strikes-{codec.hex(Random.bytes(16))}.scratch"
   folder.with_open(scratch_name, durable: false, file => {
-    // Without a name, its space is freed however the program ends. A canceled task can still create
-    // a file, but can only remove one as a cleanup.
-    as_cleanup(() => folder.remove(scratch_name, durable: false))
+    // Without a name, its space is freed however the program ends.
+    folder.remove(scratch_name, durable: false) catch e {
+      // A canceled task can still create a file, but can only remove one as a cleanup.
+      as_cleanup(() => folder.remove(scratch_name, durable: false))
+      fail e
+    }
 
     var draft = Draft(record_size, max_error, piece_size)
     fill(batch => draft.add(batch, file))
