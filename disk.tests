@@ -1,3 +1,4 @@
+import crc
 import sim
 import system { FakeDisk }
 import tasks
@@ -101,6 +102,24 @@ test "a file that's cut short after it was opened is refused" {
   io.open_to_write("storm").resize(bytes.size - 1)
   expect reader.find(99 * 99) fails Damaged.truncated
   expect reader.records(98, 100) fails Damaged.truncated
+}
+
+// An index of this many segments takes 24 MB.
+const many_segments = 1_000_000
+
+fn open_in_10_mb() {
+  tasks.isolated(limits: tasks.Limits { memory: 10_000_000 }, () => {
+    _ = Reader.open(io.open("storm"))
+  })
+}
+
+test "a good header before a hole that's larger than memory is refused" {
+  var header = copy strikes.encode([], 16)[..header_size]
+  header.store_le64(24, many_segments)
+  header.store_le32(36, crc.crc32(0, header[..36]))
+  io.save("storm", header)
+  io.open_to_write("storm").resize(header_size + 24 * many_segments)
+  expect open_in_10_mb() fails Damaged.bad_segments
 }
 
 fn save_all(all: [u8], batch_size: Size) {
