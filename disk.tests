@@ -122,6 +122,38 @@ test "a good header before a hole that's larger than memory is refused" {
   expect open_in_10_mb() fails Damaged.bad_segments
 }
 
+// An empty archive whose index is sound, and has a flat segment for each of the earliest moments.
+fn with_segments(count: Size) -> List<u8> {
+  var bytes = strikes.encode([], 16)
+  bytes.grow_to(header_size + 24 * count, 0)
+  for i in 1..count {
+    bytes.store_le64(header_size + 24 * i, u64.wrap(Int.min_value() + i))
+  }
+
+  bytes.store_le64(24, u64(count))
+  mend_checksums(edit bytes)
+  bytes
+}
+
+fn mend_checksums(edit index: [u8]) {
+  index.store_le32(32, crc.crc32(0, index[header_size..]))
+  index.store_le32(36, crc.crc32(0, index[..36]))
+}
+
+test "a flipped bit or a hole anywhere in an index is refused, without the memory to hold it" {
+  var bytes = with_segments(many_segments)
+  at = each(header_size, bytes.size / 2, bytes.size - 4096)
+  if each(true, false) {
+    bytes[at] ^= 1
+  } else {
+    bytes[at..at + 4096].fill(0)
+    mend_checksums(edit bytes)
+  }
+
+  io.save("storm", bytes)
+  expect open_in_10_mb() fails Damaged.bad_segments
+}
+
 fn save_all(all: [u8], batch_size: Size) {
   save(grants.writable("."), "storm", 16, add => for batch in all.chunks(batch_size) { add(batch) })
 }
