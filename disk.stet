@@ -3,12 +3,16 @@
 pub module
 
 import codec
+import crc
 import grants
 import io
 import system { Disk }
 
 import ./index/indexer { default_max_error }
-import ./index/layout { decode_header, header_size, index_size_in, is_archive, start_is_enough }
+import ./index/layout {
+  Header, decode_header, header_size, index_size_in, is_archive, part_is_rising, segment_size,
+  start_is_enough, starts_rise,
+}
 import ./index/lookup { window_is_enough }
 import ./saving/draft { Draft }
 import ./saving/scratch { PieceSize }
@@ -17,6 +21,9 @@ import ./strikes { BadRecords, Damaged, Index, RecordSize, Strike }
 // A window of up to this many bytes is read onto the stack. With the default error, that's for
 // records of up to 24 bytes.
 const small_window = 1600
+
+// An index with more segments than this, which take 6 MiB, is checked in parts before it's loaded.
+const segments_in_part = 1 << 18
 
 // An open archive. A lookup makes one read, of its window.
 pub type Reader { pub readonly index: Index, file: io.File }
@@ -63,8 +70,52 @@ pub fn Reader.open(take file: io.File) -> Reader fails Damaged | io.Error uses f
 
   file_size = file.size()
   header = decode_header(read_part(file, 0, min(header_size, file_size)), file_size)
+  if header.segment_count > segments_in_part { check_in_parts(file, header) }
   index = Index.decode(read_part(file, 0, header.index_size()), file_size)
   Reader { index, file }
+}
+
+// Refuses segments that have a hole or the wrong checksum, without holding them all. A sparse file
+// can claim an index that's larger than any memory, and yet take no room on the disk.
+fn check_in_parts(file: io.File, header: Header) fails Damaged | io.Error {
+  require header.index_size() <= Size.largest()
+  claim never panics
+  claim every contents: List<u8> {
+    if file_holds(file.name, contents) and header.is_for(contents) { succeeds or fails io.Error }
+  }
+
+  var first = 0, checksum: u32 = 0
+  while first < header.segment_count {
+    invariant 0 <= first <= header.segment_count
+    invariant every contents: List<u8> {
+      if file_holds(file.name, contents) and header.is_for(contents) {
+        checksum == crc.crc32(0, contents[header_size..header_size + first * segment_size])
+      }
+    }
+
+    end = min(first + segments_in_part, header.segment_count)
+    (from, to) = (header_size + first * segment_size, header_size + end * segment_size)
+    bytes = read_part(file, from, to)
+    prove every contents: List<u8> {
+      if file_holds(file.name, contents) and header.is_for(contents) {
+        starts_rise(bytes) and crc.crc32(checksum, bytes) == crc.crc32(0, contents[header_size..to])
+      }
+    } by {
+      if file_holds(file.name, contents) and header.is_for(contents) {
+        part_is_rising(contents[header_size..header.index_size()], first, end)
+        prove bytes
+          == contents[header_size..header.index_size()][first * segment_size..end * segment_size]
+        prove contents[header_size..from] + bytes == contents[header_size..to]
+        crc.crc32_of_concatenation(0, contents[header_size..from], bytes)
+      }
+    }
+
+    if not starts_rise(bytes) { fail Damaged.bad_segments }
+    checksum = crc.crc32(checksum, bytes)
+    first = end
+  }
+
+  if checksum != header.segments_checksum { fail Damaged.bad_segments }
 }
 
 // Returns the first strike at or after a moment, or none if they're all before it.

@@ -154,6 +154,11 @@ test "a flipped bit or a hole anywhere in an index is refused, without the memor
   expect open_in_10_mb() fails Damaged.bad_segments
 }
 
+test "a sound index opens, wherever its last part ends" {
+  count = each(1, 2) * segments_in_part + each(0, 1)
+  expect open_bytes(with_segments(count)).index.segment_count() == count
+}
+
 fn save_all(all: [u8], batch_size: Size) {
   save(grants.writable("."), "storm", 16, add => for batch in all.chunks(batch_size) { add(batch) })
 }

@@ -25,7 +25,7 @@ import ./model { Model, Segment, Slope, covers_all_time, is_rising }
 import ./records { RecordSize }
 
 pub const header_size = 40
-const segment_size = 24
+pub const segment_size = 24
 const magic = "STRIKES"
 const version = 1
 
@@ -90,8 +90,7 @@ pub fn encode_index(model: Model, record_size: RecordSize) -> List<u8> {
   header + segments
 }
 
-// Reads the header from a file's first bytes. Its counts are checked against the file's size here,
-// before anything is allocated for them.
+// Reads the header from a file's first bytes, and checks its counts against the file's size.
 pub fn decode_header(bytes: [u8], file_size: Size) -> Header fails Damaged {
   claim succeeds == (has_header(bytes) and file_size == file_size_in(bytes))
   claim if succeeds {
@@ -169,9 +168,32 @@ fn follows(segment: Segment, previous: Segment) -> Bool {
   segment.start > previous.start and segment.position >= previous.position
 }
 
+// Whether each of these segments starts after the one before it, which no run of zeros does.
+pub fn starts_rise(bytes: [u8]) -> Bool {
+  claim if is_rising(segments_in(bytes)) { result }
+
+  for i in 1..bytes.size / segment_size {
+    at = i * segment_size
+    prove segments_in(bytes)[i].start == Int.wrap(bytes.load_le64(at))
+    prove segments_in(bytes)[i - 1].start == Int.wrap(bytes.load_le64(at - segment_size))
+    if Int.wrap(bytes.load_le64(at)) <= Int.wrap(bytes.load_le64(at - segment_size)) {
+      return false
+    }
+  }
+
+  true
+}
+
 // Whether the bytes are a sound index, and then exactly as many records as it says.
 pub spec fn is_archive(bytes: [u8]) -> Bool {
   has_header(bytes) and has_segments(bytes) and bytes.size == file_size_in(bytes)
+}
+
+// Whether the bytes are an archive, with the segments that this header counts and sums.
+pub spec fn Header.is_for(self, bytes: [u8]) -> Bool {
+  is_archive(bytes)
+    and @segment_count == bytes.load_le64(24)
+    and @segments_checksum == bytes.load_le32(32)
 }
 
 // Whether the bytes are exactly a sound index, with these numbers in its header.
@@ -256,4 +278,14 @@ pub proof fn index_starts_file(file: [u8], index: [u8], all: [u8]) {
   prove file[..index.size] == index
 
   start_is_enough(file, index.size)
+}
+
+pub proof fn part_is_rising(bytes: [u8], first: Int, end: Int) {
+  require 0 <= first <= end, end * segment_size <= bytes.size, is_rising(segments_in(bytes))
+
+  spec part = bytes[first * segment_size..end * segment_size]
+
+  claim is_rising(segments_in(part))
+
+  prove segments_in(part) == segments_in(bytes)[first..end]
 }
