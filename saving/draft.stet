@@ -49,6 +49,11 @@ pub fn Draft.save(take self, folder: grants.Writable, name: Str, file: grants.Fi
         or is_index_of(index, all, fitted.record_size, fitted.max_error()))
   }
 
+  // They're copied once, and only the file of that name is changed.
+  claim Scratch.copy_behind.calls.size <= 1 and grants.Writable.save_with.calls.size <= 1
+  claim before grants.Writable.save_with(_, saved, _) { saved == name }
+  claim never uses files except [files.read, grants.Writable.save_with]
+
   claim if succeeds {
     Scratch.copy_behind returned _ and grants.Writable.save_with returned _
   }
