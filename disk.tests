@@ -290,6 +290,17 @@ test "whatever fails, the file is the old archive or the new one" {
     or (not is_saved and found == strikes.encode(before, 16))
 }
 
+test "lookups at the same time as a save keep to the archive that was opened" {
+  save_small(squares(9))
+  reader = Reader.open(io.open("storm"))
+  found = simulate(only: [], () => tasks.map_index(3, i => {
+    if i == 1 { save_small(squares(2)) } else { _ = tasks.sleep(1ms * i) }
+    reader.find(20 * i)?.time else -1
+  }))
+
+  expect found == [0, 25, 49]
+}
+
 test "saves at the same time don't mix their records" {
   versions = [1, 2].map(gap => records_for(List.filled_by(9, i => i * gap), 16))
   simulate(only: [], () => { _ = tasks.map(versions, all => save_small(all)) })
