@@ -25,6 +25,7 @@ pub fn encode(all: [u8], record_size: RecordSize, max_error: u32 = default_max_e
     fails BadRecords {
   spec times = times_in(all, record_size)
 
+  claim never panics
   claim succeeds == (all.size % record_size == 0 and times.is_sorted())
   claim if succeeds { is_archive_of(result, all, record_size, max_error) }
 

@@ -70,6 +70,7 @@ pub fn Fitter.add_all(edit self, records: [u8], record_size: RecordSize) -> Size
 
   claim (result is none) == ([old @latest] + added).is_sorted()
   claim if result is none { @times == old @times + added } else { identical(self, old self) }
+  claim if result is none { @latest == (added.last() else old @latest) }
   claim @max_error == old @max_error
 
   closed_count = @closed.size

@@ -60,6 +60,9 @@ pub fn Indexer.add(edit self, batch: [u8]) fails BadRecords {
     identical(self, old self)
   }
 
+  // The next batch only has to follow the last record so far.
+  claim if succeeds { @fitter.latest == (added.last() else old @fitter.latest) }
+
   claim if is_in_order(old @fitter.times) { is_in_order(@fitter.times) }
   claim @record_size == old @record_size and @fitter.max_error == old @fitter.max_error
 
