@@ -43,15 +43,15 @@ A record has a fixed size. Its first 8 bytes are a signed little-endian timestam
 
 | To | Call |
 |-|-|
-| Save records to a file, as they come | `disk.save`. It needs room on the disk for them twice, and memory only for the index and a batch |
-| Look up moments in a file | `disk.Reader.open`, and then `find` |
+| Save records to a file, as they come | `disk.save`. It needs room on the disk for them twice, since they wait in a scratch file at the top of the folder that you grant. Its memory is a batch and about three times the index |
+| Look up moments in a file | `disk.Reader.open`, and then `find`. Opening takes about twice the index in memory |
 | Do both in memory, with no grants | `strikes.encode`, `strikes.Archive.open` and `find` |
 | Read on from a strike that you found | `records(first, end)`, on either kind of archive |
 | Write to storage of your own | `strikes.Indexer`. An archive is what its `finish` returns, followed by the records |
 
 Records that are out of order fail with `BadRecords`, and a truncated file or a damaged index with `Damaged`. index/layout.stet describes the file, and index/fitter.stet the fit.
 
-**Damage to the records themselves isn't checked for,** since they have no checksum. It can make a lookup fail, or give a wrong strike, or none, with no warning.
+**Damage to the records themselves isn't checked for,** since they have no checksum. It can make a lookup fail, or give a wrong strike, or none, with no warning. So can overwriting a file in place while a `Reader` has it open, as `cp` does. Replacing it by `disk.save` or a rename is safe.
 
 ## The demo
     stet build src/demo/main.stet -o tmp/demo
@@ -86,7 +86,8 @@ These hold for any timestamps, and for any archive of up to 256 TiB, as long as 
 - That covers the fit that callers get, which takes most records 32 at a time, in floats. Whenever the floats give a range of slopes, it's exactly the range that integers would. When they can't tell, those records are fitted one at a time.
 
 **In memory**
-- Any records in time order make an archive that opens, and that holds them unchanged. Other records are rejected.
+- Any records in time order make an archive that opens, and that holds them unchanged. Other records are rejected, and `encode` never panics.
+- An `Indexer` accepts a batch exactly when it's whole records that carry on in time order.
 - For any moment, that archive's `find` gives the first strike at or after it, with that record's bytes, or none if there isn't one. It never fails.
 - A lookup's window has at most `2 * max_error + 2` records.
 - An archive opens exactly when its header and segments are possible and match their CRC-32s, and it has the size that its header gives. So one that's cut short never opens.
@@ -103,20 +104,23 @@ These hold for any timestamps, and for any archive of up to 256 TiB, as long as 
 **Saving a file**
 - The records to be saved are exactly the batches that were accepted, in order, and the index is fitted to those. A batch that's rejected, or whose write fails, adds nothing.
 - Each byte that goes to the scratch file is written at its own offset, and only leaves memory once that write has succeeded.
-- If the scratch file gives back what was written, the pieces that go to the new file are the index and then those records, with no byte changed, skipped or repeated. Together they're an archive like `encode`'s. A save only succeeds once every piece has been taken.
+- If the scratch file gives back what was written, the pieces that are made for the new file are the index and then those records, with no byte changed, skipped or repeated. Together they're an archive like `encode`'s. They're made once, and the copy only succeeds once every piece has been passed on.
+- That copy changes no file but the one that you named.
 
-Those three are proved of saving/, and stop where it hands each piece to std's `save_with`. The few lines of `disk.save` that open the scratch file and pass the batches on are only tested.
+Those four are proved of saving/. The two lines there that hand each piece to std's `save_with` are only tested, and so are the few lines of `disk.save` that try the name, open the scratch file and pass the batches on.
 
 ## What's checked at run time
 An index can have good checksums and still not describe its records. Each lookup checks its answer against the edges of its window, and fails with `:wrong_index` if they don't confirm it. It's proved that, with this check, no index can make either `find` give a wrong answer about records that are in order.
 
-Fitting and saving aren't proved never to panic. They keep some guards, such as those on their counts, and the proofs above are about the calls that return.
+Unlike `encode`, `Indexer` and `disk.save` aren't proved never to panic. They keep some guards, such as those on their counts, and the proofs above are about the calls that return.
 
 ## What's only tested
 - That a separate program can add the package, and use each call under "Using it" with just the permissions named there. The scripts in test/ take those steps, and the example, from this page.
 - That a save of records in order succeeds on a working disk, and that its bytes reach the file. That's tried with many sizes of record, batch and piece.
 - That a save which fails or is cut off leaves a whole archive, either the old one or the new. That's tried with simulated crashes, power cuts, failing disks and saves at the same time.
+- That a save to a name that can't be saved takes no records, and that a canceled one leaves no other file.
 - That a save holds few records in memory, and that opening a file reads none.
+- That a large index with a hole or a wrong checksum is refused without being loaded.
 - That the segments are the very same however the records are batched, and the same as those of a fit that takes a record at a time.
 - That the checksums notice damage. Every single flipped bit in a sample index is refused. About one in four billion random corruptions would pass a CRC-32.
 - How small the index is, how often the floats give an answer, and how fast anything runs.
