@@ -53,7 +53,7 @@ pub proof fn index_then_records(
   require file == index + all, is_index_of(index, all, record_size, max_error)
   claim is_archive_of(file, all, record_size, max_error)
 
-  index_starts_file(file, index, all)
+  index_starts_file(file, index, all)  // The records don't change how the index reads.
 }
 
 // A file that holds such an archive opens, and finds the right strike, unless the disk fails.

@@ -277,7 +277,7 @@ pub proof fn index_starts_file(file: [u8], index: [u8], all: [u8]) {
   // With this step, the lemma below is about `index` itself.
   prove file[..index.size] == index
 
-  start_is_enough(file, index.size)
+  start_is_enough(file, index.size)  // The index is the file's start.
 }
 
 pub proof fn part_is_rising(bytes: [u8], first: Int, end: Int) {

@@ -87,6 +87,6 @@ pub proof fn times_in_both(both: [u8], first: [u8], second: [u8], record_size: R
 
   middle = first.size / record_size
   end = middle + second.size / record_size
-  times_in_part(both, record_size, 0, middle)
+  times_in_part(both, record_size, 0, middle)  // Each list is a part of both.
   times_in_part(both, record_size, middle, end)
 }

@@ -49,7 +49,7 @@ proof fn rank_with_run(times: [Int], latest: Int, added: [Int], moment: Int) {
       and steps[i] < moment <= steps[i + 1]
   }
 
-  rank_is_first(added, moment)
+  rank_is_first(added, moment)  // The moment's rank in the run picks its step.
 }
 
 // The closed segments serve the moments before `end`, which no run changes the rank of.
