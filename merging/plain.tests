@@ -1,0 +1,46 @@
+// Records to merge, and the plain answer to a merge. Nothing here calls the package.
+
+// Records of 12 bytes, where "250b" is one at moment 250 whose other bytes are the letter b.
+pub fn records(text: Str) -> List<u8> {
+  var all = List<u8>()
+  for word in text.words() {
+    all.put_le_i64(word[..word.size - 1].to_int() else panic("a moment comes first"))
+    all.grow_by(4, word[word.size - 1])
+  }
+
+  all
+}
+
+// With so few moments, strikes often share one, and often fall on a period's edge.
+pub type FewMoments = Int where -4 <= it <= 4
+
+pub fn moment_for(few: FewMoments) -> Int {
+  match few {
+    -4 => Int.min_value()
+    4 => Int.max_value()
+    else => few
+  }
+}
+
+// Records at these moments, in time order. The bytes after each say whose it is, and which.
+pub fn stream(moments: [FewMoments], owner: Int, record_size: Int = 12) -> List<u8> {
+  var all = List<u8>()
+  for position, few in moments.sorted() {
+    all.put_le_i64(moment_for(few))
+    all.push(u8.wrap(owner))
+    all.grow_by(record_size - 9, u8.wrap(position))
+  }
+
+  all
+}
+
+pub fn time_of(record: [u8]) -> Int { Int.wrap(record.load_le64(0)) }
+
+// The sort is stable, so records that share a moment keep the order that they have here.
+pub fn in_time_order(all: [u8], record_size: Int = 12) -> List<u8> {
+  var each_record = all.chunks(record_size).map(record => copy record)
+  each_record.sort_by(record => time_of(record))
+  each_record.flat_map(record => record)
+}
+
+expect in_time_order(records("2a 1b 2c -1d 1e")) == records("-1d 1b 1e 2a 2c")
