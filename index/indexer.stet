@@ -5,16 +5,18 @@ import ./layout { header_size, is_index, segments_in }
 import ./model { covers_all_time, fits_up_to }
 import ./records { RecordSize, is_in_order, times_in }
 
-// Why a batch of records was rejected.
+// Why a batch of records was rejected. In a merge, a position counts within the delivery.
 pub type BadRecords =
   | partial_record
-  | out_of_order(Size)  // The record at this position in the archive is earlier than the last.
+  | out_of_order(Size)    // The record at this position in the archive is earlier than the last.
+  | outside_period(Size)  // This one isn't in the period that a merge replaces.
 
 pub BadRecords is Shown {
   fn text(self) -> Text {
     match self {
       :partial_record => "the bytes aren't a whole number of records"
       :out_of_order(position) => "record {position} is earlier than the one before it"
+      :outside_period(position) => "record {position} is outside the period that's being replaced"
     }
   }
 }
