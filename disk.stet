@@ -15,7 +15,7 @@ import ./index/layout {
 }
 import ./index/lookup { window_is_enough }
 import ./saving/draft { Draft }
-import ./saving/scratch { PieceSize }
+import ./saving/scratch { PieceSize, default_piece_size }
 import ./strikes { BadRecords, Damaged, Index, RecordSize, Strike }
 
 // A window of up to this many bytes is read onto the stack. With the default error, that's for
@@ -290,6 +290,3 @@ fn check_can_save(folder: grants.Writable, name: Str) fails io.Error {
 }
 
 type Abandoned {}
-
-// A piece stays in the processor's cache between its read and its write.
-const default_piece_size = 1 << 18

@@ -10,11 +10,17 @@ import ./index/layout { index_size_in, is_archive, segments_in }
 import ./index/lookup
 import ./index/model { covers_all_time, fits_up_to, rank }
 import ./index/records { is_first_at_or_after, is_in_order, times_in }
+import ./merging/merger { Merger, Stored }
+import ./merging/period
+import ./saving/scratch { default_piece_size }
 
 pub type BadRecords = indexer.BadRecords
+pub type CantMerge = merger.CantMerge
 pub type Damaged = layout.Damaged
 pub type Index = lookup.Index
 pub type Indexer = indexer.Indexer
+pub type MergeCounts = merger.MergeCounts
+pub type Period = period.Period
 pub type RecordSize = records.RecordSize
 pub type Strike = lookup.Strike
 pub type Window = model.Window
@@ -114,4 +120,66 @@ pub fn Archive.records(self, first: Size, end: Size) -> [u8] {
   require first <= end <= @index.record_count()
 
   @bytes[@index.offset_of(first)..@index.offset_of(end)]
+}
+
+// The archive that a merge in memory made.
+pub data Merged { bytes: List<u8>, counts: MergeCounts }
+
+// Merges the target with the records that `fill` passes to the function that it's given, in time
+// order and any number at a time. A call of that function that fails has added nothing.
+//
+// The result has the target's error, and at a shared moment the target's strikes come first. Those
+// in the period that it's `replacing` are dropped, and a record outside that period is rejected.
+pub fn merge<E>(
+  target: Archive,
+  record_size: RecordSize,
+  replacing: Period? = none,
+  fill: fn(fn([u8]) fails BadRecords | Damaged) fails E | BadRecords | Damaged,
+) -> Merged fails E | BadRecords | CantMerge | Damaged {
+  merge_all(target, [], record_size, replacing, fill)
+}
+
+// Does the same with other archives' records. At a shared moment, they're in the order listed.
+pub fn merge_archives(target: Archive, archives: [Archive], replacing: Period? = none) -> Merged
+    fails BadRecords | CantMerge | Damaged {
+  merge_all(target, archives, target.index.record_size, replacing, _ => {})
+}
+
+fn merge_all<E>(
+  target: Archive,
+  archives: [Archive],
+  record_size: RecordSize,
+  replacing: Period?,
+  fill: fn(fn([u8]) fails BadRecords | Damaged) fails E | BadRecords | Damaged,
+) -> Merged fails E | BadRecords | CantMerge | Damaged {
+  stored = [Stored(target.index)] + archives.map(archive => Stored(archive.index))
+  var merging = Merger(stored, record_size, replacing, default_piece_size)
+  var output = Output { builder: Indexer(record_size, target.index.max_error()) }
+  fill(batch => {
+    merging.add(batch, part => read_part(target, archives, part), piece => output.add(piece))
+  })
+
+  counts = merging.finish(part => read_part(target, archives, part), piece => output.add(piece))
+  Merged { bytes: output.finish(), counts }
+}
+
+fn read_part(target: Archive, archives: [Archive], part: merger.Part) -> List<u8> {
+  match part.delivered {
+    none => target.records(part.first, part.end)
+    some(place) => archives[place].records(part.first, part.end)
+  }
+}
+
+// An archive that's being made in memory.
+type Output { builder: Indexer, bytes: List<u8> = [] }
+
+fn Output.add(edit self, piece: [u8]) fails BadRecords {
+  @builder.add(piece)
+  @bytes.extend(piece)
+}
+
+fn Output.finish(take self) -> List<u8> {
+  // This moves the records up, where joining two lists would hold them twice.
+  @bytes.replace_range(0, 0, @builder.finish())
+  @bytes
 }

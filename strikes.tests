@@ -1,4 +1,5 @@
 import ./index/timelines { SmallRecord, Timeline, binary_search, moments_around, records_for }
+import ./merging/plain { Plan, records }
 
 fn position_of(archive: Archive, moment: Int) -> Int? { archive.find(moment)?.position }
 
@@ -68,4 +69,61 @@ test "an index for other records never gives a wrong strike" (real: Timeline, ot
     position = position_of(archive, moment) catch :wrong_index { continue }
     expect (position else count) == binary_search(times, moment)
   }
+}
+
+fn archive_of(text: Str, max_error: u32 = 32) -> List<u8> { encode(records(text), 12, max_error) }
+
+fn merged(text: Str, kept: Size, dropped: Size, added: Size) -> Merged {
+  Merged { bytes: archive_of(text), counts: MergeCounts { kept, dropped, added } }
+}
+
+const old_strikes = "100a 250b 250c 900d"
+
+test "archives that overlap, and have other errors, merge in the order listed" {
+  bytes = archive_of(old_strikes)
+  others = [archive_of("250x 900y", 0), archive_of(""), archive_of("100z 250b", 500)]
+  expect merge_archives(Archive.open(bytes), others.map(other => Archive.open(other)))
+    == merged("100a 100z 250b 250c 250x 250b 900d 900y", 4, 0, 4)
+  expect merge_archives(Archive.open(bytes), []) == merged(old_strikes, 4, 0, 0)
+}
+
+test "a merge in memory can carry on after a rejected batch" {
+  bytes = archive_of(old_strikes)
+  result = merge(Archive.open(bytes), 12, Period { first: 200, last: 500 }, add => {
+    add(records("300e"))
+    expect add(records("400f 350g")) fails BadRecords.out_of_order(2)
+    expect add(records("450h 501i")) fails BadRecords.outside_period(2)
+    add(records("310j"))
+  })
+
+  expect result == merged("100a 300e 310j 900d", 2, 2, 2)
+}
+
+test "a merge in memory refuses other record sizes, and a period that ends before it starts" {
+  (bytes, wide) = (archive_of(old_strikes), encode([], 16))
+  target = Archive.open(bytes)
+  expect merge(target, 16, _ => panic("asked")) fails :different_record_sizes(12, 16)
+  expect merge_archives(target, [Archive.open(wide)]) fails :different_record_sizes(12, 16)
+  expect merge(
+    target,
+    12,
+    Period { first: 900, last: 250 },
+    _ => panic("asked"),
+  ) fails :backward_period
+}
+
+test "a merge in memory gives the archive of a plain merge, with the target's error" (plan: Plan) {
+  size = plan.record_size
+  bytes = encode(plan.target_records(), size, plan.max_error)
+  others = plan.archives_records().map(all => encode(all, size, 1))
+  period = plan.period().map(((first, last)) => Period { first, last })
+  plain = plan.expected()
+  expected = Merged {
+    bytes: encode(plain.records, size, plan.max_error),
+    counts: MergeCounts { kept: plain.kept, dropped: plain.dropped, added: plain.added },
+  }
+
+  target = Archive.open(bytes)
+  expect merge_archives(target, others.map(other => Archive.open(other)), period) == expected
+  expect merge(target, size, period, add => add(plan.batch_records())) == expected
 }

@@ -37,7 +37,9 @@ pub type Damaged =
   | trailing_bytes
   | bad_header
   | bad_segments
-  | wrong_index  // A lookup found that the index doesn't describe the records.
+  | wrong_index              // A lookup found that the index doesn't describe the records.
+  | unsorted_target          // A merge found that its target's records are out of order.
+  | unsorted_delivery(Size)  // Or that those of the archive at this place in its list are.
 
 pub Damaged is Shown {
   fn text(self) -> Text {
@@ -49,6 +51,8 @@ pub Damaged is Shown {
       :bad_header => "the archive's header is damaged"
       :bad_segments => "the archive's segments are damaged"
       :wrong_index => "the archive's index doesn't match its records"
+      :unsorted_target => "the target's records are out of order"
+      :unsorted_delivery(place) => "the records of delivered archive {place} are out of order"
     }
   }
 }

@@ -43,13 +43,10 @@ pub fn Interleaver.empty_lane(self) -> Size? {
 }
 
 // Gives the empty lane its next records, which have to carry on in time order.
-pub fn Interleaver.refill(edit self, batch: [u8]) {
+pub fn Interleaver.refill(edit self, take batch: List<u8>) {
   require batch.size % @record_size == 0
 
-  edit lane = @lanes[@empty_lane() else panic("a lane is empty")]
-  lane.batch.clear()
-  lane.batch.extend(batch)
-  lane.used = 0
+  @lanes[@empty_lane() else panic("a lane is empty")] = Lane { batch }
 }
 
 // Says that the empty lane has no more records.

@@ -5,6 +5,9 @@ import io
 
 pub type PieceSize = Size where it > 0
 
+// A piece stays in the processor's cache between its read and its write.
+pub const default_piece_size = 1 << 18
+
 // The `records` so far: `written` bytes in a scratch file, and then those that are `pending`.
 pub type Scratch {
   piece_size: PieceSize,
