@@ -14,9 +14,10 @@ import ./index/layout {
   start_is_enough, starts_rise,
 }
 import ./index/lookup { window_is_enough }
+import ./merging/merger { Merger, Part, Stored }
 import ./saving/draft { Draft }
 import ./saving/scratch { PieceSize, default_piece_size }
-import ./strikes { BadRecords, Damaged, Index, RecordSize, Strike }
+import ./strikes { BadRecords, CantMerge, Damaged, Index, MergeCounts, Period, RecordSize, Strike }
 
 // A window of up to this many bytes is read onto the stack. With the default error, that's for
 // records of up to 24 bytes.
@@ -61,6 +62,49 @@ pub fn Reader.open(take file: io.File) -> Reader fails Damaged | io.Error uses f
         fails io.Error or not is_archive(contents)
       }
     }
+  }
+
+  index = read_index(:opened(file))
+  Reader { index, file }
+}
+
+// A caller opens a Reader's file, but a merge has to open its target through the caller's grant.
+type ArchiveFile = opened(read io.File) | granted(read grants.File)
+
+// Nothing is claimed about what a granted file holds.
+spec fn ArchiveFile.holds(self, contents: [u8]) -> Bool {
+  self is :opened(file) and file_holds(file.name, contents)
+}
+
+fn ArchiveFile.byte_count(self) -> Size fails io.Error {
+  match self {
+    :opened(file) => file.size()
+    :granted(file) => Size.of(file.size()) else fail file.error(:too_large)
+  }
+}
+
+fn ArchiveFile.bytes(self, start: Size, end: Size) -> List<u8> fails Damaged | io.Error {
+  require start <= end
+
+  match self {
+    :opened(file) => read_part(file, start, end)
+    :granted(file) => {
+      var bytes = List.filled(end - start, u8(0))
+      if file.read_at(start, edit bytes) < bytes.size { fail Damaged.truncated }
+      bytes
+    }
+  }
+}
+
+fn read_index(file: ArchiveFile) -> Index fails Damaged | io.Error {
+  claim every contents: List<u8> {
+    if file.holds(contents) {
+      if succeeds {
+        is_archive(contents) and result.is_stored_in(contents)
+      } else {
+        fails io.Error or not is_archive(contents)
+      }
+    }
   } by {
     if header_size <= contents.size { start_is_enough(contents, header_size) }
     if index_size_in(contents) <= contents.size {
@@ -68,40 +112,39 @@ pub fn Reader.open(take file: io.File) -> Reader fails Damaged | io.Error uses f
     }
   }
 
-  file_size = file.size()
-  header = decode_header(read_part(file, 0, min(header_size, file_size)), file_size)
+  file_size = file.byte_count()
+  header = decode_header(file.bytes(0, min(header_size, file_size)), file_size)
   if header.segment_count > segments_in_part { check_in_parts(file, header) }
-  index = Index.decode(read_part(file, 0, header.index_size()), file_size)
-  Reader { index, file }
+  Index.decode(file.bytes(0, header.index_size()), file_size)
 }
 
 // Refuses segments that have a hole or the wrong checksum, without holding them all. A sparse file
 // can claim an index that's larger than any memory, and yet take no room on the disk.
-fn check_in_parts(file: io.File, header: Header) fails Damaged | io.Error {
+fn check_in_parts(file: ArchiveFile, header: Header) fails Damaged | io.Error {
   require header.index_size() <= Size.largest()
   claim never panics
   claim every contents: List<u8> {
-    if file_holds(file.name, contents) and header.is_for(contents) { succeeds or fails io.Error }
+    if file.holds(contents) and header.is_for(contents) { succeeds or fails io.Error }
   }
 
   var first = 0, checksum: u32 = 0
   while first < header.segment_count {
     invariant 0 <= first <= header.segment_count
     invariant every contents: List<u8> {
-      if file_holds(file.name, contents) and header.is_for(contents) {
+      if file.holds(contents) and header.is_for(contents) {
         checksum == crc.crc32(0, contents[header_size..header_size + first * segment_size])
       }
     }
 
     end = min(first + segments_in_part, header.segment_count)
     (from, to) = (header_size + first * segment_size, header_size + end * segment_size)
-    bytes = read_part(file, from, to)
+    bytes = file.bytes(from, to)
     prove every contents: List<u8> {
-      if file_holds(file.name, contents) and header.is_for(contents) {
+      if file.holds(contents) and header.is_for(contents) {
         starts_rise(bytes) and crc.crc32(checksum, bytes) == crc.crc32(0, contents[header_size..to])
       }
     } by {
-      if file_holds(file.name, contents) and header.is_for(contents) {
+      if file.holds(contents) and header.is_for(contents) {
         part_is_rising(contents[header_size..header.index_size()], first, end)
         prove bytes
           == contents[header_size..header.index_size()][first * segment_size..end * segment_size]
@@ -290,3 +333,86 @@ fn check_can_save(folder: grants.Writable, name: Str) fails io.Error {
 }
 
 type Abandoned {}
+
+// Merges into the archive `name` the records that `fill` passes to the function that it's given, in
+// time order and any number at a time. A call of that function that fails has added nothing.
+//
+// The archive keeps its error, and at a shared moment its own strikes come first. Those in the
+// period that it's `replacing` are dropped, and a record outside that period is rejected.
+//
+// The result is saved as by `save`. `fill` isn't called if the merge fails with `CantMerge`, the
+// name can't be saved, or the archive is cut short or has a damaged index.
+pub fn merge<E>(
+  folder: grants.Writable,
+  name: Str,
+  record_size: RecordSize,
+  replacing: Period? = none,
+  fill: fn(
+    fn([u8]) fails BadRecords | Damaged | io.Error,
+  ) fails E | BadRecords | Damaged | io.Error,
+) -> MergeCounts fails E | BadRecords | CantMerge | Damaged | io.Error uses Random, files {
+  merge_in_pieces(folder, name, [], record_size, replacing, default_piece_size, fill)
+}
+
+// Does the same with other archives' records. At a shared moment, they're in the order listed.
+pub fn merge_archives(
+  folder: grants.Writable,
+  name: Str,
+  archives: [Reader],
+  replacing: Period? = none,
+) -> MergeCounts fails BadRecords | CantMerge | Damaged | io.Error uses Random, files {
+  merge_in_pieces(folder, name, archives, none, replacing, default_piece_size, _ => {})
+}
+
+// `record_size` is that of the batches, if there may be any.
+fn merge_in_pieces<E>(
+  folder: grants.Writable,
+  name: Str,
+  archives: [Reader],
+  record_size: RecordSize?,
+  replacing: Period?,
+  piece_size: PieceSize,
+  fill: fn(
+    fn([u8]) fails BadRecords | Damaged | io.Error,
+  ) fails E | BadRecords | Damaged | io.Error,
+) -> MergeCounts fails E | BadRecords | CantMerge | Damaged | io.Error {
+  with_target(folder, name, target => {
+    size = target.index.record_size
+    stored = [Stored(target.index)] + archives.map(archive => Stored(archive.index))
+    var merging = Merger(stored, record_size else size, replacing, piece_size)
+    var counts = MergeCounts {}
+    save_in_pieces(folder, name, size, target.index.max_error(), piece_size, write => {
+      fill(batch => merging.add(batch, part => read_source(target, archives, part), write))
+      counts = merging.finish(part => read_source(target, archives, part), write)
+    })
+
+    counts
+  })
+}
+
+type Target { index: Index, file: ArchiveFile }
+
+fn read_source(target: Target, archives: [Reader], part: Part) -> List<u8>
+    fails Damaged | io.Error {
+  match part.delivered {
+    none => target.file.bytes(target.index.offset_of(part.first), target.index.offset_of(part.end))
+    some(place) => archives[place].records(part.first, part.end)
+  }
+}
+
+// Passes `f` a merge's target. It stays the same file, even if a save gives its name to another.
+fn with_target<E>(
+  folder: grants.Writable,
+  name: Str,
+  f: fn(Target) -> MergeCounts fails E | io.Error,
+) -> MergeCounts fails E | CantMerge | Damaged | io.Error {
+  // `with_open` would create a missing file, and follow a link.
+  if folder.readable.stat(name)?.kind != :file {
+    check_can_save(folder, name)
+    fail CantMerge.missing_target
+  }
+
+  folder.with_open(name, durable: false, file => {
+    f(Target { index: read_index(:granted(file)), file: :granted(file) })
+  })
+}

@@ -1,4 +1,5 @@
 import crc
+import file_details
 import sim
 import system { FakeDisk }
 import tasks
@@ -6,6 +7,7 @@ import tasks
 import ./index/timelines {
   Burst, SmallRecord, Timeline, binary_search, moments_around, records_for,
 }
+import ./merging/plain { Plan, records }
 
 with Fs, Disk, FileInfo, FileControl = FakeDisk.new()
 
@@ -403,4 +405,204 @@ test "a save takes records only if its name can be saved, and then writes just t
   if failure is some(refusal) {
     expect folder.save(name, "") fails io.Error(e) and e == refusal
   }
+}
+
+// The tests of merging write a record as "250b", and most of them start from these.
+const old_strikes = "100a 250b 250c 900d"
+
+fn archive_of(text: Str, max_error: u32 = 32) -> List<u8> {
+  strikes.encode(records(text), 12, max_error)
+}
+
+fn set_target(text: Str = old_strikes) { io.save("storm", archive_of(text)) }
+
+fn target_is(text: Str) -> Bool { io.read("storm") == archive_of(text) }
+
+fn reader_of(name: Str, bytes: [u8]) -> Reader {
+  io.save("./{name}", bytes)
+  Reader.open(io.open("./{name}"))
+}
+
+fn deliver(text: Str, replacing: Period? = none) -> MergeCounts {
+  merge(grants.writable("."), "storm", 12, replacing, add => add(records(text)))
+}
+
+fn counted(kept: Size, dropped: Size, added: Size) -> MergeCounts {
+  MergeCounts { kept, dropped, added }
+}
+
+test "late strikes fall among the target's, and a reader that's open keeps the old archive" {
+  set_target()
+  earlier = Reader.open(io.open("storm"))
+  expect deliver("50e 250f 900g 1000h") == counted(4, 0, 4)
+  expect target_is("50e 100a 250b 250c 250f 900d 900g 1000h")
+
+  later = Reader.open(io.open("storm"))
+  expect later.find(250) == Strike { position: 2, time: 250, record: records("250b") }
+  expect later.find(251) == Strike { position: 5, time: 900, record: records("900d") }
+  expect earlier.find(250) == Strike { position: 1, time: 250, record: records("250b") }
+}
+
+test "delivered archives merge in the order listed, and are left unchanged" {
+  set_target()
+  expect merge_archives(grants.writable("."), "storm", []) == counted(4, 0, 0)
+  expect target_is(old_strikes)
+
+  days = [archive_of("250x 900y", 0), archive_of(""), archive_of("100z 250b", 500)]
+  readers = List.filled_by(3, i => reader_of("day{i}", days[i]))
+  expect merge_archives(grants.writable("."), "storm", readers) == counted(4, 0, 4)
+  expect target_is("100a 100z 250b 250c 250x 250b 900d 900y")
+  for i, day in days { expect io.read("./day{i}") == day }
+}
+
+test "replacing a period twice is the same as once, and an archive has to be inside it" {
+  set_target()
+  period = Period { first: 250, last: 899 }
+  for _ in 0..2 {
+    expect deliver("250p 899q", period) == counted(2, 2, 2)
+    expect target_is("100a 250p 899q 900d")
+  }
+
+  day = reader_of("day", archive_of("250p 900q"))
+  expect merge_archives(
+    grants.writable("."),
+    "storm",
+    [day],
+    period,
+  ) fails BadRecords.outside_period(1)
+  expect target_is("100a 250p 899q 900d")
+}
+
+test "an empty delivery removes a period, even at the ends of time" {
+  (earliest, latest) = (Int.min_value(), Int.max_value())
+  set_target("{earliest}a 0b {latest}c")
+  expect deliver("", Period { first: 0, last: latest }) == counted(1, 2, 0)
+  expect target_is("{earliest}a")
+  expect deliver("", Period { first: earliest, last: earliest }) == counted(0, 1, 0)
+  expect target_is("")
+  expect Reader.open(io.open("storm")).find(each(earliest, 0, latest)) is none
+}
+
+test "a merge can carry on after rejected batches, or else end and change nothing" {
+  set_target()
+  period = Period { first: 200, last: 500 }
+  expect merge(grants.writable("."), "storm", 12, period, add => {
+    add(records("300e"))
+    add(records(each("400f 350g", "450h 501i")))
+  }) fails BadRecords(_)
+
+  expect target_is(old_strikes)
+  counts = merge(grants.writable("."), "storm", 12, period, add => {
+    add(records("300e"))
+    expect add(records("400f 350g")) fails BadRecords.out_of_order(2)
+    expect add(records("450h 501i")) fails BadRecords.outside_period(2)
+    expect add(records("450h")[..11]) fails BadRecords.partial_record
+    add(records("310j"))
+  })
+
+  expect counts == counted(2, 2, 2) and target_is("100a 300e 310j 900d")
+}
+
+fn merge_unasked(name: Str, record_size: RecordSize = 12, replacing: Period? = none) {
+  _ = merge(grants.writable("."), name, record_size, replacing, _ => panic("asked for records"))
+}
+
+test "a merge that can't begin says why, takes no records, and changes nothing" {
+  expect merge_unasked("storm") fails CantMerge.missing_target
+  expect io.list_names(".") == []
+
+  whole = archive_of(old_strikes)
+  var flipped = copy whole
+  flipped[60] ^= 1
+  for (bytes, problem) in [
+    (copy whole[..whole.size - 1], Damaged.truncated),
+    (List<u8>(), Damaged.truncated),
+    (flipped, Damaged.bad_segments),
+  ] {
+    io.save("storm", bytes)
+    expect merge_unasked("storm") fails Damaged(found) and found == problem
+    expect io.read("storm") == bytes
+  }
+
+  set_target()
+  expect merge_unasked("storm", 16) fails CantMerge.different_record_sizes(12, 16)
+  expect merge_unasked("storm", 12, Period {
+    first: 900,
+    last: 250,
+  }) fails CantMerge.backward_period
+
+  days = [reader_of("narrow", archive_of("5e")), reader_of("wide", strikes.encode([], 16))]
+  expect merge_archives(grants.writable("."), "storm", days) fails CantMerge.different_record_sizes(
+    12,
+    16,
+  )
+  expect target_is(old_strikes)
+}
+
+test "a merge into a name that can't be saved fails as a save does, and takes no records" {
+  set_target()
+  io.make_folders("2026")
+  file_details.make_symlink("storm", "link")
+  io.save("locked", archive_of(old_strikes))
+  Fs.denied.push("locked")
+  name = each("2026", "2027/july", "storm/july", "link", "locked", "", ".", "./storm", "../storm")
+  before = copy Fs.files
+  var refusal: io.Error? = none
+  save(grants.writable("."), name, 12, _ => {}) catch io.Error(e) { refusal = e }
+  expect merge_unasked(name) fails io.Error(e) and e == refusal
+  expect Fs.files == before
+}
+
+test "a target whose header claims a huge index is refused without the memory to hold it" {
+  var bytes = with_segments(many_segments)
+  bytes[bytes.size / 2] ^= 1
+  io.save("storm", bytes)
+  expect tasks.isolated(limits: tasks.Limits { memory: 10_000_000 }, () => {
+    merge_unasked("storm", 16)
+  }) fails Damaged.bad_segments
+}
+
+test "stored records that are out of order fail a merge as damage, even if it carries on" {
+  var bytes = archive_of(old_strikes)
+  bytes.store_le64(bytes.size - 24, 50)
+  io.save("storm", bytes)
+  expect deliver("1000h") fails Damaged.unsorted_target
+  expect merge(
+    grants.writable("."),
+    "storm",
+    12,
+    add => add(records("1000h")) catch _ {},
+  ) fails Damaged.unsorted_target
+  expect io.read("storm") == bytes
+
+  set_target()
+  expect merge_archives(grants.writable("."), "storm", [
+    reader_of("day", bytes),
+  ]) fails Damaged.unsorted_delivery(0)
+  expect target_is(old_strikes)
+}
+
+test "a merge in a file gives the archive of a plain merge, with the target's error" (
+  plan: Plan,
+  piece_size: u8,
+  is_in_batches: Bool,
+) {
+  (size, expected) = (plan.record_size, plan.expected())
+  io.save("storm", strikes.encode(plan.target_records(), size, plan.max_error))
+  days = if is_in_batches { [] } else { plan.archives_records() }
+  readers = List.filled_by(days.size, i => reader_of("day{i}", strikes.encode(days[i], size, 1)))
+  batches = if is_in_batches { plan.batch_records() } else { [] }
+  period = plan.period().map(((first, last)) => Period { first, last })
+  counts = merge_in_pieces(
+    grants.writable("."),
+    "storm",
+    readers,
+    size,
+    period,
+    Int(piece_size) + 1,
+    add => for batch in batches.chunks(3 * size) { add(batch) },
+  )
+
+  expect io.read("storm") == strikes.encode(expected.records, size, plan.max_error)
+  expect counts == counted(expected.kept, expected.dropped, expected.added)
 }

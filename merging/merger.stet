@@ -13,12 +13,14 @@ import ./period { Period, all_time }
 
 // Why a merge didn't begin. It has taken no records.
 pub type CantMerge =
+  | missing_target
   | backward_period
   | different_record_sizes(RecordSize, RecordSize)  // The target's, and the delivery's.
 
 pub CantMerge is Shown {
   fn text(self) -> Text {
     match self {
+      :missing_target => "there's no archive to merge into"
       :backward_period => "the period ends before it starts"
       :different_record_sizes(expected, delivered) =>
         "the target's records have {expected} bytes, and the delivery's have {delivered}"
