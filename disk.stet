@@ -15,6 +15,7 @@ import ./index/layout {
 }
 import ./index/lookup { window_is_enough }
 import ./merging/merger { Merger, Part, Stored }
+import ./merging/turns { with_turn }
 import ./saving/draft { Draft }
 import ./saving/scratch { PieceSize, default_piece_size }
 import ./strikes { BadRecords, CantMerge, Damaged, Index, MergeCounts, Period, RecordSize, Strike }
@@ -342,6 +343,8 @@ type Abandoned {}
 //
 // The result is saved as by `save`. `fill` isn't called if the merge fails with `CantMerge`, the
 // name can't be saved, or the archive is cut short or has a damaged index.
+//
+// While one merge has an archive, others fail with `CantMerge.busy`. A `save` takes no turn.
 pub fn merge<E>(
   folder: grants.Writable,
   name: Str,
@@ -412,7 +415,8 @@ fn with_target<E>(
     fail CantMerge.missing_target
   }
 
-  folder.with_open(name, durable: false, file => {
+  // The target is only opened in this merge's turn, so it has the strikes of every earlier one.
+  with_turn(folder, name, () => folder.with_open(name, durable: false, file => {
     f(Target { index: read_index(:granted(file)), file: :granted(file) })
-  })
+  }))
 }

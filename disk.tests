@@ -606,3 +606,136 @@ test "a merge in a file gives the archive of a plain merge, with the target's er
   expect io.read("storm") == strikes.encode(expected.records, size, plan.max_error)
   expect counts == counted(expected.kept, expected.dropped, expected.added)
 }
+
+test "while a merge has its target, another is told that it's busy, and nothing else is held up" {
+  io.make_folders("2027")
+  for month in ["july", "june"] { io.save("2027/{month}", archive_of("1a")) }
+  _ = merge(grants.writable("."), "2027/july", 12, add => {
+    add(records("2b"))
+    expect merge_unasked("2027/july") fails CantMerge.busy
+    expect merge_archives(grants.writable("2027"), "july", []) fails CantMerge.busy
+    expect merge_archives(grants.writable("2027"), "june", []) == counted(1, 0, 0)
+    expect Reader.open(io.open("2027/july")).find(2) is none
+  })
+
+  expect merge_archives(grants.writable("2027"), "july", []) == counted(2, 0, 0)
+  expect io.list_names("2027") == [".july.lock", ".june.lock", "july", "june"]
+  expect io.read("2027/.july.lock") == []
+}
+
+test "a merge works with the longest name that a save does, and with a limit on a file's size" {
+  (folder, name) = (grants.writable(".").with_max_file_size(999), "é".repeat(127) + "x")
+  save(folder, name, 12, add => add(records("1a")))
+  expect merge(folder, name, 12, add => add(records("2b"))) == counted(1, 0, 1)
+}
+
+// Small pieces make a merge of few records read, write and wait several times.
+fn deliver_slowly(text: Str) -> MergeCounts {
+  merge_in_pieces(grants.writable("."), "storm", [], 12, none, 30, add => {
+    for record in records(text).chunks(12) {
+      add(record)
+      _ = tasks.sleep(1ms)
+    }
+  })
+}
+
+// Returns none if it's still busy after 20 seconds.
+fn deliver_in_turn(text: Str) -> MergeCounts? {
+  for _ in 0..20 {
+    return deliver_slowly(text) catch CantMerge.busy {
+      _ = tasks.sleep(1s)
+      continue
+    }
+  }
+
+  none
+}
+
+test "merges at the same time act as if they ran one after another" {
+  set_target()
+  texts = ["50e 300f", "60g 310h", "70i 320j"]
+  counts = simulate(only: [], () => tasks.map(texts, text => deliver_in_turn(text)))
+
+  expect counts.map(each_one => each_one?.kept else -1).sorted() == [4, 6, 8]
+  expect target_is("50e 60g 70i 100a 250b 250c 300f 310h 320j 900d")
+}
+
+test "whatever fails, no merge loses the strikes of another that succeeded" {
+  set_target("100a")
+  texts = ["50e 300f", "60g 310h"]
+  are_merged = simulate(() => tasks.map(texts, text => {
+    tasks.isolated(() => deliver_in_turn(text) is not none) catch _ { false }
+  }))
+
+  Disk.restart(Sim.below(9))
+  expect target_is("50e 60g 100a 300f 310h")
+    or (target_is("50e 100a 300f") and not are_merged[1])
+    or (target_is("60g 100a 310h") and not are_merged[0])
+    or (target_is("100a") and not are_merged.has(true))
+}
+
+test "whatever fails, a merge leaves the old archive or the new one, and the next one works" {
+  set_target()
+  period = Period { first: 200, last: 500 }
+  is_merged = simulate(() => sim.with_crashes(() => {
+    _ = merge_in_pieces(grants.writable("."), "storm", [], 12, period, 30, add => {
+      for record in records("300e 310f 320g").chunks(12) { add(record) }
+    }) catch _ {
+      return false
+    }
+
+    true
+  }))
+
+  Disk.restart(Sim.below(9))
+  expect target_is("100a 300e 310f 320g 900d") or (not is_merged and target_is(old_strikes))
+  expect deliver("", period).kept == 2
+}
+
+test "whenever it's canceled or runs out of time, a merge leaves a whole archive and its lock file" {
+  set_target()
+  deadline = 1ms * each(0..5)
+  is_merged = simulate(only: [:cancel], () => {
+    _ = tasks.isolated(
+      () => tasks.limit_waits(deadline, () => deliver_slowly("50e 250f 950g"))
+    ) catch _ {
+      return false
+    }
+
+    true
+  })
+
+  expect io.list_names(".").filter(name => name != ".storm.lock") == ["storm"]
+  expect target_is("50e 100a 250b 250c 250f 900d 950g")
+    or (not is_merged and target_is(old_strikes))
+  expect deliver("") succeeds
+}
+
+test "a merge can carry on after a failed read or write, which adds none of that batch" {
+  set_target()
+  var failures = 0
+  counts = merge_in_pieces(grants.writable("."), "storm", [], 12, none, 12, add => {
+    add(records("50e 250f 260g"))
+    if each(true, false) {
+      Disk.write_at.answer_next(:failed(:full))
+    } else {
+      Disk.read_at.answer_next(:failed(:other))
+    }
+
+    add(records("950x")) catch io.Error(_) { failures += 1 }
+    add(records("270h"))
+  })
+
+  expect failures == 1 and counts == counted(4, 0, 4)
+  expect target_is("50e 100a 250b 250c 250f 260g 270h 900d")
+}
+
+test "a save during a merge is replaced whole, and never mixed into it" {
+  set_target()
+  _ = merge_in_pieces(grants.writable("."), "storm", [], 12, none, 12, add => {
+    add(records("50e"))
+    save(grants.writable("."), "storm", 12, other => other(records("1w 300x 400y 950z")))
+  })
+
+  expect target_is("50e {old_strikes}")
+}

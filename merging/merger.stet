@@ -14,6 +14,8 @@ import ./period { Period, all_time }
 // Why a merge didn't begin. It has taken no records.
 pub type CantMerge =
   | missing_target
+  // Another merge has the target. Unlike a disk's `:busy`, this is always safe to try again.
+  | busy
   | backward_period
   | different_record_sizes(RecordSize, RecordSize)  // The target's, and the delivery's.
 
@@ -21,6 +23,7 @@ pub CantMerge is Shown {
   fn text(self) -> Text {
     match self {
       :missing_target => "there's no archive to merge into"
+      :busy => "another merge has the target"
       :backward_period => "the period ends before it starts"
       :different_record_sizes(expected, delivered) =>
         "the target's records have {expected} bytes, and the delivery's have {delivered}"
