@@ -9,10 +9,10 @@ fn interleave(streams: [List<u8>], batch_count: Size, wanted: Size) -> List<u8> 
     all.append(out)
     lane = lanes.empty_lane() else continue
     if left[lane].is_empty() {
-      lanes.end_lane()
+      lanes.end_lane(lane)
     } else {
       size = min(left[lane].size, batch_count * 12)
-      lanes.refill(left[lane][..size])
+      lanes.refill(lane, left[lane][..size])
       left[lane].remove_range(0, size)
     }
   }

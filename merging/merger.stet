@@ -9,6 +9,7 @@ import ../index/lookup { Index }
 import ../index/records { RecordSize }
 import ../saving/scratch { PieceSize }
 import ./interleaver { Interleaver }
+import ./order { bytes_of, is_merge_of }
 import ./period { Period, all_time }
 
 // Why a merge didn't begin. It has taken no records.
@@ -45,7 +46,7 @@ pub fn Stored.new(index: Index) -> Stored {
 pub data Part { delivered: Size?, first: Size, end: Size }
 
 // How far a source has been taken. `start` is the position in the delivery of its first record.
-data Progress { start: Size, taken: Size = 0, latest: Int = Int.min_value() }
+type Progress { start: Size, taken: Size = 0, received: ProofOnly<List<u8>> = proof_only([]) }
 
 const target = 0
 
@@ -60,6 +61,51 @@ pub type Merger {
   progress: List<Progress>,
   piece: List<u8> = [],  // Merged records that are waiting to be written.
   counts: MergeCounts = MergeCounts {},
+  written: ProofOnly<List<u8>> = proof_only([]),
+}
+  claim @stored.size > 0 and @progress.size == @stored.size + 1 == @lanes.lane_count()
+  claim @written + @piece == bytes_of(@lanes.sent)
+  claim every progress in @progress {
+    progress.received.size == progress.taken * @lanes.record_size
+  }
+  claim @lanes.given(target) == kept_of(@progress[target].received, @lanes.record_size, @replacing)
+  claim every i in 1..@progress.size { @lanes.given(i) == @progress[i].received }
+  claim every i in 0..@stored.size {
+    not @lanes.has_ended(i) or @progress[i].taken == @stored[i].record_count
+  }
+  claim @counts.kept * @lanes.record_size == @lanes.given(target).size
+  claim @counts.kept + @counts.dropped == @progress[target].taken
+  claim @counts.added + @progress[target].taken == @progress.sum(progress => progress.taken)
+
+// The target's records, apart from those in any period that's being replaced.
+spec fn kept_of(all: [u8], record_size: RecordSize, replacing: Period?) -> [u8] {
+  period = replacing else return all
+  period.outside(all, record_size, all.size / record_size)
+}
+
+// The bytes of the batches that have been accepted.
+spec fn Merger.batches(self) -> [u8] { @progress[@stored.size].received }
+
+// Whether what it has taken from each archive is the start of that one's `records`.
+spec fn Merger.has_read(self, records: [List<u8>]) -> Bool {
+  records.size == @stored.size
+    and every i in 0..@stored.size { @progress[i].received.is_prefix_of(records[i]) }
+}
+
+// Whether each read so far has returned the part of the archives' `records` that it asked for.
+spec fn reads_agree(records: [List<u8>], record_size: RecordSize) -> Bool {
+  every fetch(part, _) returned bytes {
+    source = if part.delivered is some(place) { place + 1 } else { 0 }
+    source < records.size and appears_at(records[source], bytes, part.first * record_size)
+  }
+}
+
+// Whether it's the same merge, with the same batches.
+spec fn Merger.is_like(self, before: Merger) -> Bool {
+  @stored == before.stored
+    and @replacing == before.replacing
+    and @lanes.record_size == before.lanes.record_size
+    and @lanes.has_ended(@stored.size) == before.lanes.has_ended(@stored.size)
 }
 
 // `stored` has the target and then any delivered archives, and `record_size` is the batches'.
@@ -70,6 +116,14 @@ pub fn Merger.new(
   piece_size: PieceSize,
 ) -> Merger fails CantMerge {
   require stored.size > 0
+  claim succeeds
+    == ((replacing else all_time).first <= (replacing else all_time).last
+      and every archive in old stored { archive.record_size == record_size })
+  claim if succeeds {
+    result.stored == old stored
+      and result.replacing == replacing
+      and every progress in result.progress { progress.received.size == 0 }
+  }
 
   if replacing is some(period) and period.last < period.first { fail :backward_period }
   for size in stored.map(archive => archive.record_size) + [record_size] {
@@ -98,21 +152,51 @@ pub fn Merger.add<E>(
   read: fn(Part) -> List<u8> fails E,
   write: fn([u8]) fails E,
 ) fails E | BadRecords | Damaged {
+  claim @is_like(old self)
+  claim @batches() == if succeeds { (old self).batches() + batch } else { (old self).batches() }
+  claim every records: List<List<u8>> {
+    if (old self).has_read(records) and reads_agree(records, @lanes.record_size) {
+      @has_read(records)
+    }
+  }
+
   // A batch waits for the next call, since merging it now could fail with part of it written.
   @catch_up(read, write)
-  @deliver(batch)
+  @deliver(@stored.size, batch)
 }
 
 // Writes all that's left, once there are no more batches.
 pub fn Merger.finish<E>(
-  take self,
+  edit self,
   read: fn(Part) -> List<u8> fails E,
   write: fn([u8]) fails E,
 ) -> MergeCounts fails E | BadRecords | Damaged {
+  spec size = old @lanes.record_size
+
+  // What's written is the target's records outside the period, and all that were delivered.
+  claim every records: List<List<u8>> {
+    if succeeds
+        and (old self).has_read(records)
+        and reads_agree(records, size)
+        and every i in 0..records.size { records[i].size == (old @stored)[i].record_count * size } {
+      kept = kept_of(records[target], size, old @replacing)
+      sources = [kept] + records[1..] + [(old self).batches()]
+      is_merge_of(@lanes.sent, sources, size)
+        and @written == bytes_of(@lanes.sent)
+        and result.kept * size == kept.size
+        and (result.kept + result.dropped) * size == records[target].size
+    }
+  }
+
+  claim if succeeds {
+    result.added == @progress[1..].sum(progress => progress.taken)
+  }
+
   @catch_up(read, write)
-  @lanes.end_lane()
+  @lanes.end_lane(@stored.size)
   @catch_up(read, write)
-  write(@piece)
+  proof @lanes.all_is_sent()
+  @flush(write)
   @counts
 }
 
@@ -120,30 +204,80 @@ pub fn Merger.finish<E>(
 // nothing is lost, and the next call tries it again.
 fn Merger.catch_up<E>(edit self, read: fn(Part) -> List<u8> fails E, write: fn([u8]) fails E)
     fails E | BadRecords | Damaged {
+  claim @is_like(old self) and @batches() == (old self).batches()
+  claim if succeeds { @lanes.leader is none or @lanes.empty_lane() == @stored.size }
+  claim every records: List<List<u8>> {
+    if (old self).has_read(records) and reads_agree(records, @lanes.record_size) {
+      @has_read(records)
+    }
+  }
+
   loop {
-    @lanes.copy_to(edit @piece, @piece_size)
-    if @piece.size >= @piece_size {
-      write(@piece)
-      @piece.clear()
-      continue
+    invariant @is_like(old self) and @batches() == (old self).batches()
+    invariant every records: List<List<u8>> {
+      if (old self).has_read(records) and reads_agree(records, @lanes.record_size) {
+        @has_read(records)
+      }
     }
 
-    source = @lanes.empty_lane() else return
-    archive = @stored.get(source) else return
-    first = @progress[source].taken
-    end = min(first + @records_in_read(), archive.record_count)
-    if first == end {
-      @lanes.end_lane()
-    } else if source == target {
-      batch = read(Part { delivered: none, first, end })
-      @keep(batch) catch BadRecords(_) { fail Damaged.unsorted_target }
+    @lanes.copy_to(edit @piece, @piece_size)
+    if @piece.size >= @piece_size {
+      @flush(write)
+    } else if @lanes.empty_lane() is some(source) and source < @stored.size {
+      @read_on(source, read)
     } else {
-      place = source - 1
-      batch = read(Part { delivered: place, first, end })
-      @deliver(batch) catch BadRecords.out_of_order(_) { fail Damaged.unsorted_delivery(place) }
+      return
     }
   }
 }
+
+fn Merger.flush<E>(edit self, write: fn([u8]) fails E) fails E {
+  // Bytes only count as written once `write` has taken them.
+  claim pass_piece.calls.size <= 1
+  claim before pass_piece(piece, _) { piece == old @piece }
+  claim succeeds == (pass_piece returned _)
+  claim @written == if succeeds { old @written + old @piece } else { old @written }
+  claim identical(self, Merger { ..old self, piece: @piece, written: @written })
+  claim fails or @piece.size == 0
+
+  pass_piece(@piece, write)
+  @written = proof_only(@written + @piece)
+  @piece.clear()
+}
+
+// Refills or ends an archive's lane.
+fn Merger.read_on<E>(edit self, source: Size, read: fn(Part) -> List<u8> fails E)
+    fails E | BadRecords | Damaged {
+  proved require @lanes.empty_lane() == source, source < @stored.size
+  claim @is_like(old self) and @batches() == (old self).batches()
+  claim every records: List<List<u8>> {
+    if (old self).has_read(records) and reads_agree(records, @lanes.record_size) {
+      @has_read(records)
+    }
+  }
+
+  first = @progress[source].taken
+  end = min(first + @records_in_read(), @stored[source].record_count)
+  if first == end {
+    @lanes.end_lane(source)
+  } else if source == target {
+    batch = fetch(Part { delivered: none, first, end }, read)
+    @keep(batch) catch BadRecords(_) { fail Damaged.unsorted_target }
+  } else {
+    place = source - 1
+    batch = fetch(Part { delivered: place, first, end }, read)
+    @deliver(source, batch) catch BadRecords.out_of_order(_) {
+      fail Damaged.unsorted_delivery(place)
+    }
+  }
+}
+
+// A claim can't ask about the calls of a parameter, so they all go through these.
+inline fn fetch<E>(part: Part, read: fn(Part) -> List<u8> fails E) -> List<u8> fails E {
+  read(part)
+}
+
+inline fn pass_piece<E>(piece: [u8], write: fn([u8]) fails E) fails E { write(piece) }
 
 fn Merger.records_in_read(self) -> Size {
   share = min(@piece_size, pieces_in_buffers * @piece_size / @stored.size)
@@ -152,25 +286,47 @@ fn Merger.records_in_read(self) -> Size {
 
 // Takes the target's next records, apart from those that are being replaced.
 fn Merger.keep(edit self, take batch: List<u8>) fails BadRecords {
+  require @lanes.empty_lane() == target, batch.size % @lanes.record_size == 0
+  claim if succeeds { @has_taken(old self, target, old batch) } else { identical(self, old self) }
+
   size = @lanes.record_size
   count = batch.size / size
-  if @replacing is some(period) { period.drop_from(edit batch, size) }
+  if @replacing is some(period) {
+    proof period.outside_both(@progress[target].received, batch, size)
+    period.drop_from(edit batch, size)
+  }
 
-  edit progress = @progress[target]
-  progress.latest = all_time.check(batch, size, progress.latest, @counts.kept)
-  progress.taken += count
+  all_time.check(batch, size, @lanes.latest(target), @counts.kept)
+  @progress[target].taken += count
+  @progress[target].received = proof_only(@progress[target].received + old batch)
   @counts.kept += batch.size / size
   @counts.dropped += count - batch.size / size
-  @lanes.refill(batch)
+  @lanes.refill(target, batch)
 }
 
-// Takes the next records of the delivered source whose lane is empty, or else none of them.
-fn Merger.deliver(edit self, take batch: List<u8>) fails BadRecords {
+// Takes the next records of a delivered source, or else none of them.
+fn Merger.deliver(edit self, source: Size, take batch: List<u8>) fails BadRecords {
+  require @lanes.empty_lane() == source, source != target
+  claim succeeds == (old @replacing else all_time).admits(
+    old batch,
+    @lanes.record_size,
+    (old @lanes).latest(source),
+  )
+  claim if succeeds { @has_taken(old self, source, old batch) } else { identical(self, old self) }
+
   size = @lanes.record_size
-  edit progress = @progress[@lanes.empty_lane() else panic("a lane is empty")]
+  edit progress = @progress[source]
   period = @replacing else all_time
-  progress.latest = period.check(batch, size, progress.latest, progress.start + progress.taken)
+  period.check(batch, size, @lanes.latest(source), progress.start + progress.taken)
   progress.taken += batch.size / size
+  progress.received = proof_only(progress.received + batch)
   @counts.added += batch.size / size
-  @lanes.refill(batch)
+  @lanes.refill(source, batch)
+}
+
+// Whether it's as it was `before`, except that it has received this batch from a source.
+spec fn Merger.has_taken(self, before: Merger, source: Int, batch: [u8]) -> Bool {
+  @is_like(before) and every i in 0..@progress.size {
+    @progress[i].received == before.progress[i].received + if i == source { batch } else { [] }
+  }
 }

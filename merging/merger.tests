@@ -36,8 +36,8 @@ test "archives or batches agree with a plain merge, whatever the size of a piece
 fn merge_all(texts: [Str], period: Period?, piece_size: Size) -> List<u8> {
   sources = texts.map(text => records(text))
   var all = List<u8>()
-  _ = merger_of(sources, 12, period, piece_size)
-    .finish(part => part_of(sources, part, 12), piece => all.extend(piece))
+  var merging = merger_of(sources, 12, period, piece_size)
+  _ = merging.finish(part => part_of(sources, part, 12), piece => all.extend(piece))
   all
 }
 
