@@ -100,7 +100,7 @@ spec fn reads_agree(records: [List<u8>], record_size: RecordSize) -> Bool {
   }
 }
 
-// Whether it's the same merge, with the same batches.
+// Whether it's the same merge, and is just as ready to take batches.
 spec fn Merger.is_like(self, before: Merger) -> Bool {
   @stored == before.stored
     and @replacing == before.replacing
