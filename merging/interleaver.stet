@@ -100,7 +100,6 @@ pub fn Interleaver.new(record_size: RecordSize, lane_count: Size) -> Interleaver
 
   var queue = Heap<Head>()
   for lane in 1..lane_count {
-    invariant is_heap(queue.items(), goes_before)
     invariant every head: Head {
       queue.items().count_of(head) == Int(head.time == Int.min_value() and 1 <= head.lane < lane)
     }
@@ -159,9 +158,6 @@ pub fn Interleaver.copy_to(edit self, edit out: List<u8>, wanted: Size) {
   claim out.size >= wanted or @leader is none or @empty_lane() is not none
 
   while out.size < wanted and @leader is some(leader) and @empty_lane() is none {
-    invariant @is_like(old self, changed: none) and (old out).is_prefix_of(out)
-    invariant bytes_of(@sent) == bytes_of(old @sent) + out[old out.size..]
-
     count = @lanes[leader].batch.size / @record_size
     limit = min(count, @lanes[leader].used + (wanted - out.size).ceil_div(@record_size))
     end = @end_of_lead(leader, limit)
@@ -180,11 +176,9 @@ inline fn Interleaver.end_of_lead(self, leader: Size, limit: Size) -> Size {
   claim every at in @lanes[leader].used..result { @leads(times[at], leader) }
 
   rival = @queue.peek() else return limit
-  proof heap_root_is_minimum(@queue.items(), goes_before)
+  proof heap_root_is_minimum(@queue.items(), goes_before)  // So one comparison stands for all.
   lane = @lanes[leader]
   for at in lane.used..limit {
-    invariant every earlier in lane.used..at { @leads(times[earlier], leader) }
-
     head = Head { time: time_at(lane.batch, @record_size, at), lane: leader }
     if goes_before(rival, head) { return at }
   }

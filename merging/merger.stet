@@ -213,7 +213,6 @@ fn Merger.catch_up<E>(edit self, read: fn(Part) -> List<u8> fails E, write: fn([
   }
 
   loop {
-    invariant @is_like(old self) and @batches() == (old self).batches()
     invariant every records: List<List<u8>> {
       if (old self).has_read(records) and reads_agree(records, @lanes.record_size) {
         @has_read(records)
