@@ -1,7 +1,7 @@
 # Notes
 
 ## Open questions
-None.
+1. **Does "lookups never wait" cover tasks on a merge's own core?** I took it to be about turns. A merge, like a save's copy, doesn't let its core's other tasks run while it works, which is 0.4 s for twenty million strikes. Pausing for them would need a new permission, `tasks`, from each program that merges. README.md says how a caller can avoid it.
 
 ## Rules that must always hold
 1. Whatever moment I ask for, I get the first strike at or after it, or none if there isn't one, just as a full binary search would tell me.
@@ -33,3 +33,6 @@ None.
 - A rejection's position counts the records that the delivery has had accepted, and runs on from one delivered archive to the next. It's that of the first record at fault, and one that's both outside the period and out of order counts as outside.
 - A merge drops the target's records by the moments that they store, and only those that it keeps have to be in order. So replacing a period can mend damage inside it.
 - A merge doesn't wait for its turn, but fails as busy. A plain save takes no turn.
+- A delivered archive is what its `Reader` opened, even if that name has since been replaced. If it's the target itself, its strikes are added again.
+- If the target is deleted in the instant between a merge's finding it and opening it, the merge fails as `:truncated`, and leaves an empty file of that name.
+- A lock file's name has only the first 249 bytes of its target's, so targets whose names start with the same 249 share their turns.

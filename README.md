@@ -7,6 +7,8 @@ Add the package with `stet add DIR weather/strikes`, where DIR is this folder. A
 - Put `may use Random, files` below the package's entry.
 - Put `may edit .` below your program's `limits` line, if it has one, as it does after `stet new`. That's for archives in the current folder, so name your own folder if they're elsewhere.
 
+A grant that's narrowed to certain names, by `restrict_to`, can't save or merge.
+
 This is examples/basic.stet:
 
 ```stet
@@ -45,13 +47,81 @@ A record has a fixed size. Its first 8 bytes are a signed little-endian timestam
 |-|-|
 | Save records to a file, as they come | `disk.save`. It needs room on the disk for them twice, since they wait in a scratch file at the top of the folder that you grant. Its memory is a batch and about three times the index |
 | Look up moments in a file | `disk.Reader.open`, and then `find`. Opening takes about twice the index in memory |
-| Do both in memory, with no grants | `strikes.encode`, `strikes.Archive.open` and `find` |
+| Do both of those in memory, with no grants | `strikes.encode`, `strikes.Archive.open` and `find` |
+| Merge records or other archives into a file | `disk.merge` and `disk.merge_archives`, as under "Merging" |
+| Do that in memory, with no grants | `strikes.merge` and `strikes.merge_archives`, which return the new archive's bytes |
 | Read on from a strike that you found | `records(first, end)`, on either kind of archive |
 | Write to storage of your own | `strikes.Indexer`. An archive is what its `finish` returns, followed by the records |
 
 Records that are out of order fail with `BadRecords`, and a truncated file or a damaged index with `Damaged`. index/layout.stet describes the file, and index/fitter.stet the fit.
 
-**Damage to the records themselves isn't checked for,** since they have no checksum. It can make a lookup fail, or give a wrong strike, or none, with no warning. So can overwriting a file in place while a `Reader` has it open, as `cp` does. Replacing it by `disk.save` or a rename is safe.
+**Damage to the records themselves isn't checked for,** since they have no checksum. It can make a lookup fail, or give a wrong strike, or none, with no warning. So can overwriting a file in place while a `Reader` has it open, as `cp` does. Replacing it by a save, a merge or a rename is safe.
+
+## Merging
+A merge delivers records, in batches or as other archives, into an existing archive, the *target*. This is examples/merge.stet:
+
+```stet
+import grants
+import io
+import weather/strikes { Period }
+import weather/strikes/disk
+
+fn main() {
+  folder = grants.writable(".")
+  disk.save(folder, "season.strikes", 8, add => add(records([100, 250, 250, 900])))
+  disk.save(folder, "day.strikes", 8, add => add(records([200, 300, 400])))
+
+  // Late strikes may fall anywhere among the archive's.
+  late = disk.merge(folder, "season.strikes", record_size: 8, add => add(records([50, 1000])))
+  Console.print("{late.kept} kept, {late.dropped} dropped, {late.added} added")
+
+  // A reprocessed day takes the place of its first solutions.
+  days = [disk.Reader.open(io.open("day.strikes"))]
+  fixed = disk.merge_archives(folder, "season.strikes", days, Period { first: 200, last: 499 })
+  Console.print("{fixed.kept} kept, {fixed.dropped} dropped, {fixed.added} added")
+}
+
+// Each record here is just its timestamp.
+fn records(times: [Int]) -> List<u8> {
+  var all = List<u8>()
+  for time in times { all.put_le_i64(time) }
+  all
+}
+```
+```text
+4 kept, 0 dropped, 2 added
+4 kept, 2 dropped, 3 added
+```
+
+The target becomes just what a save of the merged records would give, with its own record size and error. At a shared moment its own strikes come first, and then the batches', or each archive's in the order listed. Identical records are all kept. Given a `Period`, which includes both of its ends, a merge drops the target's strikes in it, and the delivery takes their place. So that merge is safe to repeat, and an empty delivery just removes the period.
+
+| A merge fails with | If | Has it asked for records? |
+|-|-|-|
+| `CantMerge` | It's `:missing_target`, `:different_record_sizes`, `:backward_period` or `:busy` | No |
+| `io.Error` | The name can't be saved | No |
+| `Damaged` | The target is truncated or its index is damaged. `Reader.open` says so of a delivered archive | No |
+| `BadRecords` | A batch has a `:partial_record`, or a record that's `:out_of_order` or `:outside_period`. It has added nothing, so you may catch that and carry on. In a delivered archive, `:outside_period` fails the merge. Positions count within the delivery | Yes |
+| `Damaged` | Stored records that would be kept are out of order: `:unsorted_target`, or `:unsorted_delivery` with the archive's place in your list | Maybe |
+| `io.Error` | The disk fails, or the task is canceled | Maybe |
+
+A merge that fails or is cut off leaves the target as it was, and an open `Reader` always keeps the archive that it opened. As with a save, if the disk fails in the very last step, the whole new archive may be there instead. So after an `io.Error`, look before you repeat a merge that has no period.
+
+**Merges into one target take turns,** whether they're in tasks or in separate programs. While one has the target, the others fail with `CantMerge.busy`, so wait a little and try again. A turn is a lock on an empty file that stays beside the target: `.season.strikes.lock` for `season.strikes`. The lock ends when its program does, so a killed merge blocks nobody. Don't delete that file while merges may be running. Everyone who merges has to be able to write it.
+
+**A plain save doesn't take turns with a merge.** If they overlap, the one that finishes last replaces the other's archive. Lookups take no turn either, and never wait for one. But like a save, a merge keeps its core busy, so if other tasks there have to run meanwhile, call it inside `tasks.uncanceled` and `cores.without_blocking`.
+
+**It needs free disk space for the result twice,** beside the old target, as a save does. So merging into the demo's 321 MB needs 643 MB more while it runs. Its memory is a save's, plus the archives' indexes and up to 8 MiB of buffers, or a record from each archive if that's more. Each delivered archive is an open `Reader`, so it counts toward the system's limit on open files.
+
+These are the medians of three runs of bench/merges.stet, with the demo's 16-byte strikes and files that had just been written. test/large_merges.sh repeats all but the last.
+
+| Target | Delivery | Time | Memory |
+|-|-|-|-|
+| None: a save, to compare with | 20,100,000 in batches | 0.36 s | 3 MB |
+| 20 million | 100,000 in batches, spread over its whole time | 0.42 s | 4 MB |
+| Those 100,000 | 20 million in batches | 0.37 s | 4 MB |
+| Empty | 20 million in 365 daily archives | 0.38 s | 11 MB |
+| Empty | 20 million in 365 archives that overlap strike by strike, which is the worst case | 1.4 s | 12 MB |
+| 1 billion, in one run | 100,000 in batches. Saving that result took 23 s | 26 s | 177 MB |
 
 ## The demo
     stet build src/demo/main.stet -o tmp/demo
@@ -109,17 +179,30 @@ These hold for any timestamps, and for any archive of up to 256 TiB, as long as 
 
 Those four are proved of saving/. The two lines there that hand each piece to std's `save_with` are only tested, and so are the few lines of `disk.save` that try the name, open the scratch file and pass the batches on.
 
+**Merging.** These are proved of merging/, which files and memory share. They suppose that each read of an archive gives the records that it asked for.
+- When a merge finishes, it has written exactly the target's records outside any replaced period, every delivered archive's, and the batches that were accepted. None is lost, repeated or changed.
+- They're in time order. At a shared moment the target's come first, then each archive's in the order listed, or the batches', and each keeps its own order.
+- The counts of those kept, dropped and added are right.
+- A batch that's rejected, or whose call fails on a read or a write, adds nothing, and what was merged so far isn't lost.
+- Unless reading or writing the earlier records fails, a batch is accepted exactly when it's whole records, in the period, that are in time order and no earlier than the last one accepted.
+- A merge is refused at the start if its period ends before it starts, or its record sizes differ.
+
+The lines in disk.stet and strikes.stet that give a merge its archives and take its output are only tested. For a file, that output goes to the save above.
+
 ## What's checked at run time
 An index can have good checksums and still not describe its records. Each lookup checks its answer against the edges of its window, and fails with `:wrong_index` if they don't confirm it. It's proved that, with this check, no index can make either `find` give a wrong answer about records that are in order.
 
-Unlike `encode`, `Indexer` and `disk.save` aren't proved never to panic. They keep some guards, such as those on their counts, and the proofs above are about the calls that return.
+Unlike `encode`, `Indexer`, `disk.save` and the merges aren't proved never to panic. They keep some guards, such as those on their counts, and the proofs above are about the calls that return.
 
 ## What's only tested
-- That a separate program can add the package, and use each call under "Using it" with just the permissions named there. The scripts in test/ take those steps, and the example, from this page.
+- That a separate program can add the package, and use each call under "Using it" and "Merging" with just the permissions named there. The scripts in test/ take those steps, and the examples, from this page.
 - That a save of records in order succeeds on a working disk, and that its bytes reach the file. That's tried with many sizes of record, batch and piece.
 - That a save which fails or is cut off leaves a whole archive, either the old one or the new. That's tried with simulated crashes, power cuts, failing disks and saves at the same time.
 - That a save to a name that can't be saved takes no records, and that a canceled one leaves no other file.
-- That a save holds few records in memory, and that opening a file reads none.
+- That a merge of sound archives succeeds, and gives a save's bytes, in a file and in memory. That's tried against a plain sort, and at twenty million strikes.
+- That merges take turns, and that one which fails or is cut off leaves a whole archive. That's tried with simulated faults, with eight real programs at once, and with one that's killed.
+- Which failure a merge gives, the position that it names, and that it takes no records where the table above says so. That includes refusing a damaged target.
+- That a save or a merge holds few records in memory, and that opening a file reads none.
 - That a large index with a hole or a wrong checksum is refused without being loaded.
 - That the segments are the very same however the records are batched, and the same as those of a fit that takes a record at a time.
 - That the checksums notice damage. Every single flipped bit in a sample index is refused. About one in four billion random corruptions would pass a CRC-32.

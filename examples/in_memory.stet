@@ -1,7 +1,7 @@
 // Uses each call that README.md offers with no permissions. test/importers.sh runs it as a separate
 // program.
 
-import strikes { Archive, Indexer }
+import strikes { Archive, Indexer, Period }
 
 fn main() {
   var all = List<u8>()
@@ -21,4 +21,9 @@ fn main() {
   var indexer = Indexer(8)
   indexer.add(all)
   Console.print("an index and its records give the same bytes: {indexer.finish() + all == bytes}")
+
+  merged = strikes.merge(archive, 8, Period { first: 250, last: 900 }, add => add(all[24..]))
+  Console.print("batches: {merged.counts.kept} kept, {merged.counts.added} added")
+  doubled = strikes.merge_archives(archive, [archive])
+  Console.print("archives: {Archive.open(doubled.bytes).index.record_count()} strikes")
 }

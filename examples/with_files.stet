@@ -1,4 +1,5 @@
-// Uses each call that README.md offers for files. test/importers.sh runs it as a separate program.
+// Uses each call that README.md offers for files, apart from those in merge.stet.
+// test/importers.sh runs it as a separate program.
 
 import grants
 import io

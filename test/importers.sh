@@ -24,6 +24,8 @@ expect_output <<'END'
 901: none
 1 up to 4: [250, 250, 900]
 an index and its records give the same bytes: true
+batches: 1 kept, 1 added
+archives: 8 strikes
 END
 
 new_program with_files

@@ -6,9 +6,10 @@ project=$PWD
 folder=$(mktemp -d)
 trap 'rm -r "$folder"' EXIT
 
-# Prints README.md's first block of code in the language $1.
+# Prints README.md's block of code number $2 in the language $1.
 readme_block() {
-  awk -v start="\`\`\`$1" '$0 == start { inside = 1; next } inside && /^```/ { exit } inside' \
+  awk -v start="\`\`\`$1" -v wanted="$2" \
+    '$0 == start && ++seen == wanted { inside = 1; next } inside && /^```/ { exit } inside' \
     "$project/README.md"
 }
 
