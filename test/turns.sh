@@ -4,7 +4,7 @@ set -e
 folder=$(mktemp -d)
 trap 'rm -r "$folder"' EXIT
 deliverer=$folder/deliverer
-stet build test/turns/deliverer.stet -o "$deliverer"
+stet build bench/deliverer.stet -o "$deliverer"
 mkdir "$folder/archives"
 cd "$folder/archives"
 
