@@ -4,8 +4,8 @@
 // they come before every other lane's. So lanes that don't overlap cost one comparison a record,
 // however many there are.
 
-import ../index/records { RecordSize, is_in_order, time_at, times_in }
-import ./order { Sent, bytes_from, bytes_of, is_merged, sent_from }
+import ../index/records { RecordSize, is_in_order, time_at, times_in, times_in_both }
+import ./order { Sent, bytes_from, bytes_of, is_merged, latest_in, sent_from }
 
 // A lane's place in the queue. Its next record is at this time, or later if it has had none yet.
 data Head { time: Int, lane: Size }
@@ -30,7 +30,9 @@ spec fn Lane.is_sound(self, record_size: RecordSize) -> Bool {
     and @used <= times.size
     and (not @has_ended or @used == times.size)
     and is_in_order(times)
-    and every time in times { time <= @latest }
+    and (every time in times { time <= @latest })
+    and @given.size % record_size == 0
+    and @latest == latest_in(@given, record_size)
 }
 
 // None of the records that it has left, or may yet be given, is earlier than this.
@@ -129,6 +131,7 @@ pub fn Interleaver.refill(edit self, lane: Size, take batch: List<u8>) {
   count = batch.size / @record_size
   latest = if count > 0 { time_at(batch, @record_size, count - 1) } else { @latest(lane) }
   spec given = @lanes[lane].given + batch
+  proof times_in_both(given, @lanes[lane].given, batch, @record_size)
   @lanes[lane] = Lane { batch, latest, given: proof_only(given) }
 }
 

@@ -9,7 +9,7 @@ import ../index/lookup { Index }
 import ../index/records { RecordSize }
 import ../saving/scratch { PieceSize }
 import ./interleaver { Interleaver }
-import ./order { bytes_of, is_merge_of }
+import ./order { bytes_of, is_merge_of, latest_in }
 import ./period { Period, all_time }
 
 // Why a merge didn't begin. It has taken no records.
@@ -158,6 +158,11 @@ pub fn Merger.add<E>(
     if (old self).has_read(records) and reads_agree(records, @lanes.record_size) {
       @has_read(records)
     }
+  }
+
+  claim if Merger.catch_up returned _ {
+    latest = latest_in((old self).batches(), @lanes.record_size)
+    succeeds == (@replacing else all_time).admits(batch, @lanes.record_size, latest)
   }
 
   // A batch waits for the next call, since merging it now could fail with part of it written.

@@ -27,6 +27,11 @@ pub spec fn is_merge_of(sent: [Sent], sources: [List<u8>], record_size: RecordSi
     and every lane in 0..sources.size { bytes_from(sent, lane) == sources[lane] }
 }
 
+// The time that the next of these records may not be earlier than.
+pub spec fn latest_in(all: [u8], record_size: RecordSize) -> Int {
+  times_in(all, record_size).last() else Int.min_value()
+}
+
 pub spec fn bytes_of(sent: [Sent]) -> [u8] { sent.flat_map(record => record.bytes) }
 
 // The bytes of just one lane's records, in the order that they have in the result.
