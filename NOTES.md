@@ -1,21 +1,23 @@
 # Notes
 
 ## Open questions
-1. **Does "lookups never wait" cover tasks on a merge's own core?** I took it to be about turns. A merge, like a save's copy, doesn't let its core's other tasks run while it works, which is 0.4 s for twenty million strikes. Pausing for them would need a new permission, `tasks`, from each program that merges. README.md says how a caller can avoid it.
+None.
 
 ## Rules that must always hold
 1. Whatever moment I ask for, I get the first strike at or after it, or none if there isn't one, just as a full binary search would tell me.
 2. For every moment, the prediction is within the error that I chose, after rounding, and using the segments as they're stored.
-3. A lookup reads only the small window around its prediction.
+3. A lookup reads only the small window around its prediction. Finding the nearest strike takes at most two lookups, of my moment and of that strike's time, however many strikes share it.
 4. A truncated file or a damaged index is refused. It never gives me a wrong strike, and never crashes my program.
 5. The archive holds exactly the records that I gave it. If they're out of order, or the save fails, I'm told, and my old file is still whole. Only if the disk fails in the save's last step may the whole new archive be there instead.
 6. A billion strikes fit, at any timestamps, and I don't need the memory to hold their records, to save or to merge. The index may be held whole, and opening has no limit on its size.
 7. I supply each record once, which is what the spec's "one pass" means. A save may park the records and copy them, and the fit may look again at the short run that it has in hand.
-8. Damage to the records themselves needn't be noticed, nor need a file that's overwritten in place while it's open, so rules 1 and 2 are about records that are as I saved them. README.md says plainly that such damage can make a lookup fail, or give a wrong strike with no warning.
+8. Damage to the records themselves needn't be noticed, nor need a file that's overwritten in place while it's open, so rules 1, 2 and 13 are about records that are as I saved them. README.md says plainly that such damage can make a lookup fail, or give a wrong strike with no warning.
 9. My own program, in a folder of its own, can add the package as README.md says, and then build and use everything that README.md offers, with only the permissions that it names. README.md's example runs there as shown.
 10. After a merge, the archive has exactly its old strikes outside any replaced period, and those that I delivered. At a shared moment the target's come first, then each delivered archive's in the order listed, or the batches', all keeping their own order. It's byte for byte what a save of those records would give, with the target's record size and error, in a file or in memory.
-11. Merges at the same time never lose each other's strikes. A killed one never blocks a later one, and lookups never wait for one.
+11. Merges at the same time never lose each other's strikes. A killed one never blocks a later one, and lookups never wait for one. That's about turns: a merge needn't pause for other tasks on its core.
 12. A merge that fails or is cut off never leaves part of its work in the target. Rule 5, and what's said below about a save's failures, hold for a merge too.
+13. When I ask for the strike nearest to a moment, I get the one that comparing my moment with every strike would choose, with its exact offset: its time minus my moment. Halfway between two, the earlier wins, and of several at that time I get the one that a lookup of it finds. I get none only if the archive is empty, or the nearest is farther than my tolerance.
+14. An archive gives the same nearest strike in a file as in memory. Asking for it fails in the same ways as a lookup, and needs no more permissions.
 
 ## Other rules
 - Of several strikes that share a moment, a lookup finds the one that was added first.
