@@ -9,6 +9,7 @@ import ./index/indexer { default_max_error }
 import ./index/layout { index_size_in, is_archive, segments_in }
 import ./index/lookup
 import ./index/model { covers_all_time, fits_up_to, rank }
+import ./index/nearest { nearest_time }
 import ./index/records { is_first_at_or_after, is_in_order, times_in }
 import ./merging/merger { Merger, Stored }
 import ./merging/period
@@ -20,6 +21,7 @@ pub type Damaged = layout.Damaged
 pub type Index = lookup.Index
 pub type Indexer = indexer.Indexer
 pub type MergeCounts = merger.MergeCounts
+pub type Nearest = nearest.Nearest
 pub type Period = period.Period
 pub type RecordSize = records.RecordSize
 pub type Strike = lookup.Strike
@@ -113,6 +115,19 @@ pub inline fn Archive.find(self, moment: Int) -> Strike? fails Damaged {
   bytes = @records(window.first, window.end)
   records.fetch_ahead(bytes, @index.record_size)
   @index.search(moment, window, bytes)
+}
+
+// Returns the strike whose time is closest to a moment, or none if the archive is empty or that
+// strike is farther away than `tolerance`. Of several that are as close, it's the first.
+pub fn Archive.find_nearest(self, moment: Int, tolerance: u64? = none) -> Nearest? fails Damaged {
+  window = @index.window(moment)
+  bytes = @records(window.first, window.end)
+  records.fetch_ahead(bytes, @index.record_size)
+  time = try nearest_time(@index, moment, tolerance, window, bytes)
+
+  // The strikes at that time may begin before this window, and then it takes their own.
+  first = @index.search(time, window, bytes) catch :wrong_index { @find(time) }
+  Nearest(moment, time, first)
 }
 
 // Returns the records from position `first` up to, but not including, `end`.

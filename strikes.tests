@@ -1,4 +1,7 @@
-import ./index/timelines { SmallRecord, Timeline, binary_search, moments_around, records_for }
+import ./index/nearest { expect_four_strikes, expect_plain_answers, strike_at }
+import ./index/timelines {
+  SmallRecord, Timeline, binary_search, moments_around, plain_nearest, records_for,
+}
 import ./merging/plain { Plan, records }
 
 fn position_of(archive: Archive, moment: Int) -> Int? { archive.find(moment)?.position }
@@ -126,4 +129,67 @@ test "a merge in memory gives the archive of a plain merge, with the target's er
   target = Archive.open(bytes)
   expect merge_archives(target, others.map(other => Archive.open(other)), period) == expected
   expect merge(target, size, period, add => add(plan.batch_records())) == expected
+}
+
+test "the nearest strike: before, after, halfway, beyond the ends, and within a tolerance" {
+  bytes = archive_of(old_strikes, each(u32(32), 0, 1, 0xffff_ffff))
+  archive = Archive.open(bytes)
+  expect_four_strikes((moment, tolerance) => archive.find_nearest(moment, tolerance))
+  expect archive.find(5000) is none
+}
+
+test "an empty archive has no nearest strike" {
+  bytes = archive_of("")
+  archive = Archive.open(bytes)
+  expect archive.find_nearest(0) is none
+  expect archive.find_nearest(0, each(0, u64.max_value())) is none
+}
+
+test "the nearest strike after a merge" {
+  bytes = archive_of(old_strikes)
+  result = merge(Archive.open(bytes), 12, add => add(records("250f 600g")))
+  archive = Archive.open(result.bytes)
+  expect archive.find_nearest(260) == strike_at(1, "250b", -10)
+  expect archive.find_nearest(575) == strike_at(4, "600g", 25)
+}
+
+test "an offset is exact from one end of time to the other" {
+  (earliest, latest, whole) = (Int.min_value(), Int.max_value(), u64.max_value())
+  (first, last) = ("{earliest}a", "{latest}b")
+  (early, late, both) = (archive_of(first), archive_of(last), archive_of("{first} {last}"))
+  expect Archive.open(early).find_nearest(latest) == strike_at(0, first, -i128(whole))
+  expect Archive.open(late).find_nearest(earliest, whole) == strike_at(0, last, whole)
+  expect Archive.open(late).find_nearest(earliest, whole - 1) is none
+  expect Archive.open(both).find_nearest(-1) == strike_at(0, first, -latest)
+  expect Archive.open(both).find_nearest(0) == strike_at(1, last, latest)
+}
+
+test "the nearest strike is the one that comparing with every strike chooses" (
+  timeline: Timeline,
+  size: SmallRecord,
+  max_error: u8,
+) {
+  (times, all) = (timeline.times(), timeline.noisy_records(size))
+  bytes = encode(all, size, max_error)
+  archive = Archive.open(bytes)
+  expect_plain_answers(times, all, size, (moment, limit) => archive.find_nearest(moment, limit))
+}
+
+test "an index for other records never gives a wrong nearest strike" (
+  real: Timeline,
+  other: Timeline,
+) {
+  count = min(real.times().size, other.times().size)
+  times = copy real.times()[..count]
+  bytes = with_index_of(other.times()[..count], times)
+  archive = Archive.open(bytes)
+  for moment in moments_around(times) {
+    found = archive.find_nearest(moment) catch :wrong_index { continue }
+    expect found?.position == plain_nearest(times, moment)
+  }
+}
+
+test "records that hide the nearest time from its own lookup are refused" {
+  bytes = with_index_of([10, 20, 30, 40], each([10, 20, 15, 40], [20, 15, 40, 50]))
+  expect Archive.open(bytes).find_nearest(21) fails :wrong_index
 }

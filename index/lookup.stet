@@ -84,22 +84,29 @@ pub inline fn Index.search(self, moment: Int, window: Window, bytes: [u8]) -> St
     }
   }
 
-  count = window.end - window.first
-  before = count_before(bytes, @record_size, count, moment)
-
-  // A sound index puts the answer strictly inside the window, except at the archive's two ends.
-  // Checksums can't catch an index that was made for other records, but this does.
-  if before == 0 and window.first > 0 { fail :wrong_index }
-  if before == count {
-    if window.end < @record_count() { fail :wrong_index }
-    return none
-  }
+  before = @rank_in_window(moment, window, bytes)
+  if before == window.end - window.first { return none }
 
   Strike {
     position: window.first + before,
     time: time_at(bytes, @record_size, before),
     record: bytes[before * @record_size..(before + 1) * @record_size],
   }
+}
+
+// Returns how many of a window's records come before a moment.
+pub inline fn Index.rank_in_window(self, moment: Int, window: Window, bytes: [u8]) -> Size
+    fails Damaged {
+  require bytes.size == (window.end - window.first) * @record_size
+
+  count = window.end - window.first
+  before = count_before(bytes, @record_size, count, moment)
+
+  // A sound index puts the answer strictly inside the window, except at the archive's two ends.
+  // Checksums can't catch an index that was made for other records, but this does.
+  if before == 0 and window.first > 0 { fail :wrong_index }
+  if before == count and window.end < @record_count() { fail :wrong_index }
+  before
 }
 
 // Whether a lookup's answer is true of a whole file. A strike is the record at its position, and if

@@ -45,6 +45,16 @@ pub fn binary_search(times: [Int], moment: Int) -> Int {
 
 expect [0, 1, 2, 5, 6].map(moment => binary_search([1, 1, 5], moment)) == [0, 0, 2, 2, 3]
 
+// The position of the time nearest to a moment, by comparing the moment with every one of them.
+pub fn plain_nearest(times: [Int], moment: Int, tolerance: u64? = none) -> Int? {
+  position = try times.find_min_by(time => ((i128(time) - moment).abs(), time))
+  if tolerance is some(limit) and (i128(times[position]) - moment).abs() > limit { return none }
+  binary_search(times, times[position])
+}
+
+expect [0, 3, 4, 9].map(moment => plain_nearest([1, 1, 5, 5], moment)) == [0, 0, 2, 2]
+expect [2, 3].map(moment => plain_nearest([1, 5], moment, 1)) == [0, none]
+
 // A record for each time. The bytes after a timestamp tell apart the records that share it.
 pub fn records_for(times: [Int], record_size: Int) -> List<u8> {
   var records = List<u8>()
