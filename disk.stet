@@ -14,6 +14,7 @@ import ./index/layout {
   start_is_enough, starts_rise,
 }
 import ./index/lookup { window_is_enough }
+import ./index/nearest { Nearest, nearest_time }
 import ./merging/merger { Merger, Part, Stored }
 import ./merging/turns { with_turn }
 import ./saving/draft { Draft }
@@ -209,6 +210,19 @@ pub inline fn Reader.find(self, moment: Int) -> Strike? fails Damaged | io.Error
   edit bytes = buffer[..end - start]
   read_into(@file, start, edit bytes)
   @index.search(moment, window, bytes)
+}
+
+// Returns the strike whose time is closest to a moment, or none if the archive is empty or that
+// strike is farther away than `tolerance`. Of several that are as close, it's the first.
+pub fn Reader.find_nearest(self, moment: Int, tolerance: u64? = none) -> Nearest?
+    fails Damaged | io.Error uses files.read {
+  window = @index.window(moment)
+  bytes = @records(window.first, window.end)
+  time = try nearest_time(@index, moment, tolerance, window, bytes)
+
+  // The strikes at that time may begin before this window, and then it takes their own.
+  first = @index.search(time, window, bytes) catch :wrong_index { @find(time) }
+  Nearest(moment, time, first)
 }
 
 // Reads the records from position `first` up to, but not including, `end`.

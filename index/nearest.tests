@@ -1,5 +1,7 @@
 // Checks that archives in memory and in files both have to pass.
 
+import io
+
 import /merging/plain { records }
 import ./timelines { moments_around, plain_nearest }
 
@@ -10,7 +12,8 @@ pub fn strike_at(position: Size, text: Str, offset: i128) -> Nearest {
 }
 
 // `find` has to ask an archive of 100a 250b 250c 900d.
-pub fn expect_four_strikes<E>(find: fn(Int, u64?) -> Nearest? fails E) fails E {
+pub fn expect_four_strikes(find: fn(Int, u64?) -> Nearest? fails Damaged | io.Error)
+    fails Damaged | io.Error {
   expect find(110, none) == strike_at(0, "100a", -10)
   expect find(240, none) == strike_at(1, "250b", 10)
   expect find(900, none) == strike_at(3, "900d", 0)
@@ -34,12 +37,12 @@ pub fn expect_four_strikes<E>(find: fn(Int, u64?) -> Nearest? fails E) fails E {
 }
 
 // `find` has to ask an archive of `all`, whose records are at `times`.
-pub fn expect_plain_answers<E>(
+pub fn expect_plain_answers(
   times: [Int],
   all: [u8],
   size: Size,
-  find: fn(Int, u64?) -> Nearest? fails E,
-) fails E {
+  find: fn(Int, u64?) -> Nearest? fails Damaged | io.Error,
+) fails Damaged | io.Error {
   for moment in moments_around(times) {
     position = plain_nearest(times, moment) else {
       expect find(moment, none) is none
