@@ -14,3 +14,9 @@ test "$(sed -n 's/^The worst prediction was off by \([0-9]*\),.*/\1/p' "$folder/
 size=$(wc -c < "$folder/storms.strikes")
 test "$size" -gt 320000000
 test "$size" -lt 321600000
+
+# The nearest strikes to a million moments agree with a binary search, in the file and in memory.
+stet build bench/nearest.stet -o "$folder/nearest"
+"$folder/nearest" "$folder/storms.strikes" > "$folder/report"
+cat "$folder/report"
+test "$(grep -c '^1,000,000 nearest strikes .* were all right' "$folder/report")" = 2
