@@ -14,7 +14,8 @@ import ./index/layout {
   start_is_enough, starts_rise,
 }
 import ./index/lookup { window_is_enough }
-import ./index/nearest { Nearest, nearest_time }
+import ./index/nearest { Nearest, is_right_nearest, nearest_time }
+import ./index/records { is_in_order, times_in }
 import ./merging/merger { Merger, Part, Stored }
 import ./merging/turns { with_turn }
 import ./saving/draft { Draft }
@@ -216,12 +217,68 @@ pub inline fn Reader.find(self, moment: Int) -> Strike? fails Damaged | io.Error
 // strike is farther away than `tolerance`. Of several that are as close, it's the first.
 pub fn Reader.find_nearest(self, moment: Int, tolerance: u64? = none) -> Nearest?
     fails Damaged | io.Error uses files.read {
+  claim never panics
+
+  // Whatever the index says, it never gives the wrong answer, even if the file has been cut short.
+  claim every whole: List<u8> {
+    every left: List<u8> {
+      if succeeds
+          and whole.size == @index.file_size
+          and is_in_order(times_in(whole[@index.size..], @index.record_size))
+          and left.is_prefix_of(whole)
+          and file_holds(@file.name, left) {
+        is_right_nearest(whole[@index.size..], @index.record_size, moment, tolerance, result)
+      }
+    }
+  } by {
+    nearest.window_has_nearest_time(@index, whole, moment, tolerance)
+  }
+
+  // If the file is whole and the predictions are within the error, only the disk can make it fail.
+  claim every whole: List<u8> {
+    if whole.size == @index.file_size
+        and file_holds(@file.name, whole)
+        and @index.describes_all(whole) {
+      succeeds or fails io.Error
+    }
+  } by {
+    nearest.window_has_nearest_time(@index, whole, moment, tolerance)
+  }
+
+  // It reads its moment's window once, and makes at most one lookup.
+  claim never uses files except [Reader.records, Reader.find]
+  claim Reader.records.calls.size <= 1 and Reader.find.calls.size <= 1
+  claim before Reader.records(_, first, end) {
+    first == @index.window(moment).first and end == @index.window(moment).end
+  }
+
   window = @index.window(moment)
   bytes = @records(window.first, window.end)
   time = try nearest_time(@index, moment, tolerance, window, bytes)
 
   // The strikes at that time may begin before this window, and then it takes their own.
   first = @index.search(time, window, bytes) catch :wrong_index { @find(time) }
+  prove every whole: List<u8> {
+    every left: List<u8> {
+      if whole.size == @index.file_size
+          and is_in_order(times_in(whole[@index.size..], @index.record_size))
+          and left.is_prefix_of(whole)
+          and file_holds(@file.name, left) {
+        Nearest(moment, time, first) returns found
+          and is_right_nearest(whole[@index.size..], @index.record_size, moment, tolerance, found)
+      }
+    }
+  } by {
+    if whole.size == @index.file_size
+        and is_in_order(times_in(whole[@index.size..], @index.record_size))
+        and left.is_prefix_of(whole)
+        and file_holds(@file.name, left) {
+      nearest.window_has_nearest_time(@index, whole, moment, tolerance)
+      lookup.any_window_is_safe(@index, whole, time, window)
+      nearest.first_at_nearest_time(@index, whole, moment, tolerance, time, first)
+    }
+  }
+
   Nearest(moment, time, first)
 }
 

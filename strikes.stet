@@ -9,7 +9,7 @@ import ./index/indexer { default_max_error }
 import ./index/layout { index_size_in, is_archive, segments_in }
 import ./index/lookup
 import ./index/model { covers_all_time, fits_up_to, rank }
-import ./index/nearest { nearest_time }
+import ./index/nearest { is_right_nearest, nearest_time }
 import ./index/records { is_first_at_or_after, is_in_order, times_in }
 import ./merging/merger { Merger, Stored }
 import ./merging/period
@@ -120,13 +120,39 @@ pub inline fn Archive.find(self, moment: Int) -> Strike? fails Damaged {
 // Returns the strike whose time is closest to a moment, or none if the archive is empty or that
 // strike is farther away than `tolerance`. Of several that are as close, it's the first.
 pub fn Archive.find_nearest(self, moment: Int, tolerance: u64? = none) -> Nearest? fails Damaged {
+  spec all = @bytes[@index.size..]
+  spec times = times_in(all, @index.record_size)
+
+  claim never panics
+  claim terminates
+
+  // Whatever the index says, it never gives the wrong answer.
+  claim if succeeds and is_in_order(times) {
+    is_right_nearest(all, @index.record_size, moment, tolerance, result)
+  }
+
+  // Even records that are out of order never give a false offset, or one beyond the tolerance.
+  claim if succeeds and result is some(strike) {
+    strike.offset == times[strike.position] - moment
+      and strike.offset.abs() <= (tolerance else u64.max_value())
+  }
+
+  // It gives an answer whenever the predictions are within the error.
+  claim if @index.describes_all(@bytes) { succeeds }
+
   window = @index.window(moment)
   bytes = @records(window.first, window.end)
   records.fetch_ahead(bytes, @index.record_size)
+  proof nearest.window_has_nearest_time(@index, @bytes, moment, tolerance)
   time = try nearest_time(@index, moment, tolerance, window, bytes)
+  proof lookup.any_window_is_safe(@index, @bytes, time, window)
 
   // The strikes at that time may begin before this window, and then it takes their own.
   first = @index.search(time, window, bytes) catch :wrong_index { @find(time) }
+  proof if is_in_order(times) {
+    nearest.first_at_nearest_time(@index, @bytes, moment, tolerance, time, first)
+  }
+
   Nearest(moment, time, first)
 }
 

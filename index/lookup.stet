@@ -141,6 +141,12 @@ pub spec fn Index.describes(self, file: [u8], moment: Int) -> Bool {
   is_in_order(times) and (@predict(moment) - rank(times, moment)).abs() <= @max_error()
 }
 
+pub spec fn Index.describes_all(self, file: [u8]) -> Bool {
+  require file.size == @file_size
+
+  every moment in Int.min_value()..=Int.max_value() { @describes(file, moment) }
+}
+
 // If a file's segments are within the error as they're stored, so is the index that's read from it.
 pub proof fn stored_index_describes(index: Index, file: [u8], moment: Int) {
   require file.size == index.file_size, index.is_stored_in(file)
@@ -165,18 +171,38 @@ pub proof fn window_is_enough(index: Index, file: [u8], moment: Int) {
   claim if index.search(moment, window, bytes) returns found { index.is_right(file, moment, found) }
   claim if index.describes(file, moment) { index.search(moment, window, bytes) succeeds }
 
-  all = file[index.size..]
-  times = times_in(all, index.record_size)
-  times_in_part(all, index.record_size, window.first, window.end)
-  if is_in_order(times) {
-    rank_is_first(times, moment)
-    prove times_in(bytes, index.record_size).is_sorted()
-    prove is_first_at_or_after(
-      times_in(bytes, index.record_size),
-      moment,
-      min(max(rank(times, moment), window.first), window.end) - window.first,
-    )
+  window_has_rank(index, file, moment, window)
+}
+
+// Searching any other window may fail, but never gives a wrong answer.
+pub proof fn any_window_is_safe(index: Index, file: [u8], moment: Int, window: Window) {
+  require file.size == index.file_size, window.end <= index.record_count()
+
+  spec bytes = file[index.offset_of(window.first)..index.offset_of(window.end)]
+
+  claim if index.search(moment, window, bytes) returns found { index.is_right(file, moment, found) }
+
+  window_has_rank(index, file, moment, window)
+}
+
+// A moment falls among a window's records where it does in the file, or else at the nearer edge.
+pub proof fn window_has_rank(index: Index, file: [u8], moment: Int, window: Window) {
+  require file.size == index.file_size, window.end <= index.record_count()
+
+  spec times = times_in(file[index.size..], index.record_size)
+  spec bytes = file[index.offset_of(window.first)..index.offset_of(window.end)]
+  spec part = times_in(bytes, index.record_size)
+  spec at = min(max(rank(times, moment), window.first), window.end) - window.first
+
+  claim part == times[window.first..window.end]
+  claim if is_in_order(times) {
+    is_first_at_or_after(times, moment, rank(times, moment))
+      and part.is_sorted()
+      and is_first_at_or_after(part, moment, at)
   }
+
+  times_in_part(file[index.size..], index.record_size, window.first, window.end)
+  if is_in_order(times) { rank_is_first(times, moment) }
 }
 
 pub proof fn rank_is_first(times: [Int], moment: Int) {

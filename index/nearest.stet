@@ -6,9 +6,9 @@
 must not panic
 
 import ./layout { Damaged }
-import ./lookup { Index, Strike }
+import ./lookup { Index, Strike, window_has_rank }
 import ./model { Window }
-import ./records { time_at }
+import ./records { RecordSize, is_in_order, time_at, times_in }
 
 // The strike nearest to a moment. `offset` is its time minus that moment, which can be more than an
 // Int holds.
@@ -45,4 +45,93 @@ pub inline fn Nearest.new(moment: Int, time: Int, take found: Strike?) -> Neares
   if strike.time != time { fail :wrong_index }
 
   Nearest { position: strike.position, time, record: strike.record, offset: i128(time) - moment }
+}
+
+// Whether comparing a moment with every time chooses the one at a position. None is closer, and any
+// other that's as close is later, or is the same time at a later position.
+pub spec fn is_nearest(times: [Int], moment: Int, position: Int) -> Bool {
+  0 <= position < times.size and every i in 0..times.size {
+    beats(times[position], times[i], moment) or (times[position] == times[i] and position <= i)
+  }
+}
+
+spec fn beats(time: Int, other: Int, moment: Int) -> Bool {
+  (time - moment).abs() < (other - moment).abs()
+    or ((time - moment).abs() == (other - moment).abs() and time < other)
+}
+
+pub spec fn is_within(time: Int, moment: Int, tolerance: u64?) -> Bool {
+  if tolerance is some(limit) { (time - moment).abs() <= limit } else { true }
+}
+
+// Whether an answer is the right one for the records `all`, which are in order.
+pub spec fn is_right_nearest(
+  all: [u8],
+  record_size: RecordSize,
+  moment: Int,
+  tolerance: u64?,
+  found: Nearest?,
+) -> Bool {
+  opaque
+
+  times = times_in(all, record_size)
+  match found {
+    none => every time in times { not is_within(time, moment, tolerance) }
+    some(strike) => is_nearest(times, moment, strike.position)
+      and strike.time == times[strike.position]
+      and strike.record == all[strike.position * record_size..(strike.position + 1) * record_size]
+      and strike.offset == strike.time - moment
+      and is_within(strike.time, moment, tolerance)
+  }
+}
+
+// Whether this is the nearest time of all, or none when no time is within the tolerance.
+pub spec fn is_right_time(times: [Int], moment: Int, tolerance: u64?, found: Int?) -> Bool {
+  match found {
+    none => every time in times { not is_within(time, moment, tolerance) }
+    some(time) => times.has(time)
+      and is_within(time, moment, tolerance)
+      and every other in times { time == other or beats(time, other, moment) }
+  }
+}
+
+// A moment's window gives the nearest time in the whole file.
+pub proof fn window_has_nearest_time(index: Index, file: [u8], moment: Int, tolerance: u64?) {
+  require file.size == index.file_size
+
+  spec times = times_in(file[index.size..], index.record_size)
+  spec window = index.window(moment)
+  spec bytes = file[index.offset_of(window.first)..index.offset_of(window.end)]
+
+  claim if is_in_order(times)
+      and nearest_time(index, moment, tolerance, window, bytes) returns found {
+    is_right_time(times, moment, tolerance, found)
+  }
+
+  claim if index.describes(file, moment) {
+    nearest_time(index, moment, tolerance, window, bytes) succeeds
+  }
+
+  window_has_rank(index, file, moment, window)
+}
+
+// The first strike at the nearest time is the nearest strike.
+pub proof fn first_at_nearest_time(
+  index: Index,
+  file: [u8],
+  moment: Int,
+  tolerance: u64?,
+  time: Int,
+  first: Strike?,
+) {
+  require file.size == index.file_size
+
+  spec all = file[index.size..]
+  spec times = times_in(all, index.record_size)
+
+  require is_in_order(times), is_right_time(times, moment, tolerance, time)
+  require index.is_right(file, time, first)
+
+  claim Nearest(moment, time, first) returns found
+    and is_right_nearest(all, index.record_size, moment, tolerance, found)
 }
