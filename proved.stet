@@ -6,8 +6,9 @@ import ./disk { Reader, file_holds }
 import ./index/indexer { is_index_of }
 import ./index/layout { header_size, index_starts_file, is_archive, start_is_enough }
 import ./index/lookup { stored_index_describes }
+import ./index/nearest { Nearest, is_right_nearest }
 import ./index/records { is_first_at_or_after, times_in }
-import ./strikes { Archive, RecordSize, Strike, encode, is_archive_of }
+import ./strikes { Archive, Index, RecordSize, Strike, encode, is_archive_of }
 
 // Any records in time order make an archive that opens, and that finds the right one of them.
 pub fn round_trip(all: [u8], record_size: RecordSize, max_error: u32, moment: Int) -> Strike? {
@@ -94,4 +95,76 @@ pub fn open_cut_file(take file: io.File, whole: [u8], size: Size) {
 
   proof if size >= header_size { start_is_enough(whole, size) }
   _ = Reader.open(file)
+}
+
+// Any records in time order make an archive that gives the nearest of them.
+pub fn nearest_round_trip(
+  all: [u8],
+  record_size: RecordSize,
+  max_error: u32,
+  moment: Int,
+  tolerance: u64?,
+) -> Nearest? {
+  spec times = times_in(all, record_size)
+
+  claim succeeds == (all.size % record_size == 0 and times.is_sorted())
+  claim if succeeds {
+    is_right_nearest(all, record_size, moment, tolerance, result)
+  }
+
+  // A trip is never matched to one strike when another is closer, nor to none without a reason.
+  claim if succeeds and result is some(strike) {
+    every time in times { (time - moment).abs() >= strike.offset.abs() }
+  }
+
+  claim if succeeds and tolerance is none { (result is none) == all.is_empty() }
+
+  bytes = encode(all, record_size, max_error)
+  archive = Archive.open(bytes)
+  proof archive_is_described(archive.index, bytes, all, record_size, max_error)
+  archive.find_nearest(moment, tolerance)
+}
+
+// Such an archive gives the same nearest strike in a file as in memory, unless the disk fails.
+pub fn nearest_in_both(
+  take file: io.File,
+  contents: [u8],
+  all: [u8],
+  record_size: RecordSize,
+  max_error: u32,
+  moment: Int,
+  tolerance: u64?,
+) -> (Nearest?, Nearest?) {
+  proved require is_archive_of(contents, all, record_size, max_error)
+  claim if file_holds(file.name, contents) { succeeds or fails io.Error }
+  claim if succeeds and file_holds(file.name, contents) {
+    is_right_nearest(all, record_size, moment, tolerance, result.0) and result.0 == result.1
+  }
+
+  reader = Reader.open(file)
+  proof if reader.index.is_stored_in(contents) {
+    archive_is_described(reader.index, contents, all, record_size, max_error)
+  }
+
+  archive = Archive.open(contents)
+  proof archive_is_described(archive.index, contents, all, record_size, max_error)
+  (reader.find_nearest(moment, tolerance), archive.find_nearest(moment, tolerance))
+}
+
+// An opened archive has the same records, and the index that was fitted to them.
+proof fn archive_is_described(
+  index: Index,
+  file: [u8],
+  all: [u8],
+  record_size: RecordSize,
+  max_error: u32,
+) {
+  require is_archive_of(file, all, record_size, max_error), index.is_stored_in(file)
+  claim file[index.size..] == all and index.record_size == record_size
+  claim index.describes_all(file)
+
+  prove file[index.size..] == all and index.record_size == record_size
+  prove every moment in Int.min_value()..=Int.max_value() { index.describes(file, moment) } by {
+    stored_index_describes(index, file, moment)
+  }
 }
