@@ -48,6 +48,7 @@ A record has a fixed size. Its first 8 bytes are a signed little-endian timestam
 | Save records to a file, as they come | `disk.save`. It needs room on the disk for them twice, since they wait in a scratch file at the top of the folder that you grant. Its memory is a batch and about three times the index |
 | Look up moments in a file | `disk.Reader.open`, and then `find`. Opening takes about twice the index in memory |
 | Do both of those in memory, with no grants | `strikes.encode`, `strikes.Archive.open` and `find` |
+| Find the strike nearest to a moment | `find_nearest`, on either kind of archive, as under "The nearest strike" |
 | Merge records or other archives into a file | `disk.merge` and `disk.merge_archives`, as under "Merging" |
 | Do that in memory, with no grants | `strikes.merge` and `strikes.merge_archives`, which return the new archive's bytes |
 | Read on from a strike that you found | `records(first, end)`, on either kind of archive |
@@ -56,6 +57,42 @@ A record has a fixed size. Its first 8 bytes are a signed little-endian timestam
 Records that are out of order fail with `BadRecords`, and a truncated file or a damaged index with `Damaged`. index/layout.stet describes the file, and index/fitter.stet the fit.
 
 **Damage to the records themselves isn't checked for,** since they have no checksum. It can make a lookup fail, or give a wrong strike, or none, with no warning. So can overwriting a file in place while a `Reader` has it open, as `cp` does. Replacing it by a save, a merge or a rename is safe.
+
+## The nearest strike
+If your clock may be a little fast or slow, `find_nearest` gives the strike whose time is closest to your moment, before or after. It works on a `Reader` and on an `Archive`. This is examples/nearest.stet:
+
+```stet
+import grants
+import io
+import weather/strikes/disk
+
+fn main() {
+  // Each record here is just its timestamp.
+  var records = List<u8>()
+  for time in [100, 250, 250, 900] { records.put_le_i64(time) }
+  disk.save(grants.writable("."), "line.strikes", record_size: 8, add => add(records))
+
+  archive = disk.Reader.open(io.open("line.strikes"))
+  for trip in [260, 890, 575] {
+    Console.print(match archive.find_nearest(trip, tolerance: 10) {
+      some(strike) => "{trip}: strike {strike.position}, at {strike.time}, offset {strike.offset}"
+      none => "{trip}: no strike within 10"
+    })
+  }
+}
+```
+```text
+260: strike 1, at 250, offset -10
+890: strike 3, at 900, offset 10
+575: no strike within 10
+```
+
+- You get a `Nearest`, with the strike's `position`, `time` and `record`, and its `offset`. That's its time minus your moment, so it's negative for an earlier strike. It's an `i128`, since two timestamps can be farther apart than an `Int` holds.
+- Exactly halfway between two strikes, the earlier wins. Of several that share that time, you get the first, as `find` does.
+- `tolerance` is a `u64` in the timestamps' unit. A strike exactly that far away counts, and if the nearest is any farther, you get none. If you leave it out, only an empty archive gives none.
+- It fails in the same ways as `find`, and needs no more permissions. What's said above about damaged records goes for it too.
+
+It reads your moment's window. If that doesn't show where the strikes at the nearest time begin, it also looks up that time, so it never reads more than two windows. Among the demo's twenty million strikes, a million random moments take about 0.9 s in the file and 0.3 s in memory, by bench/nearest.stet. Among a billion, they took 1.5 s in the file.
 
 ## Merging
 A merge delivers records, in batches or as other archives, into an existing archive, the *target*. This is examples/merge.stet:
@@ -171,6 +208,13 @@ These hold for any timestamps, and for any archive of up to 256 TiB, as long as 
 - `find` reads the file at most once, and asks for just its window.
 - No file can make `open`, `find` or `records` panic. Asking `records` for positions beyond the record count does.
 
+**The nearest strike.** For a file, these suppose what the first four above do, and a call may also fail with the disk's `io.Error`.
+- In an archive like `encode`'s, `find_nearest` gives the strike that comparing the moment with every strike would choose, with its position, time, record and exact offset. That includes both rules for ties. It gives none exactly when the archive is empty or no strike is within the tolerance, and it never fails.
+- Such an archive gives the same answer in a file as in memory.
+- If the records are in order, no index can make it give a wrong answer, and nor can a file that's cut short after it's opened. It gives the right one, or fails.
+- In a file, it reads the moment's window at most once, and makes at most one `find`. It reads nothing else.
+- No archive can make it panic.
+
 **Saving a file**
 - The records to be saved are exactly the batches that were accepted, in order, and the index is fitted to those. A batch that's rejected, or whose write fails, adds nothing.
 - Each byte that goes to the scratch file is written at its own offset, and only leaves memory once that write has succeeded.
@@ -195,13 +239,14 @@ An index can have good checksums and still not describe its records. Each lookup
 Unlike `encode`, `Indexer`, `disk.save` and the merges aren't proved never to panic. They keep some guards, such as those on their counts, and the proofs above are about the calls that return.
 
 ## What's only tested
-- That a separate program can add the package, and use each call under "Using it" and "Merging" with just the permissions named there. The scripts in test/ take those steps, and the examples, from this page.
+- That a separate program can add the package, and use each call under "Using it", "The nearest strike" and "Merging" with just the permissions named there. The scripts in test/ take those steps, and the examples, from this page.
 - That a save of records in order succeeds on a working disk, and that its bytes reach the file. That's tried with many sizes of record, batch and piece.
 - That a save which fails or is cut off leaves a whole archive, either the old one or the new. That's tried with simulated crashes, power cuts, failing disks and saves at the same time.
 - That a save to a name that can't be saved takes no records, and that a canceled one leaves no other file.
 - That a merge of sound archives succeeds, and gives a save's bytes, in a file and in memory. That's tried against a plain sort, and at twenty million strikes.
 - That merges take turns, and that one which fails or is cut off leaves a whole archive. That's tried with simulated faults, with eight real programs at once, and with one that's killed.
 - Which failure a merge gives, the position that it names, and that it takes no records where the table above says so. That includes refusing a damaged target.
+- Which failure `find_nearest` gives for a wrong index or a file that's been cut short, and that it makes no second read when the first shows the answer.
 - That a save or a merge holds few records in memory, and that opening a file reads none.
 - That a large index with a hole or a wrong checksum is refused without being loaded.
 - That the segments are the very same however the records are batched, and the same as those of a fit that takes a record at a time.

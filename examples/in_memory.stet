@@ -16,6 +16,10 @@ fn main() {
     })
   }
 
+  if archive.find_nearest(260) is some(strike) {
+    Console.print("nearest to 260: strike {strike.position}, offset {strike.offset}")
+  }
+
   Console.print("1 up to 4: {archive.records(1, 4).chunks(8).map(record => record.load_le64(0))}")
 
   var indexer = Indexer(8)

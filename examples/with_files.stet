@@ -1,4 +1,4 @@
-// Uses each call that README.md offers for files, apart from those in merge.stet.
+// Uses each call that README.md offers for files, apart from those in merge.stet and nearest.stet.
 // test/importers.sh runs it as a separate program.
 
 import grants

@@ -22,6 +22,7 @@ as_importer examples/in_memory.stet > src/main.stet
 expect_output <<'END'
 200: strike 1, at 250
 901: none
+nearest to 260: strike 1, offset -10
 1 up to 4: [250, 250, 900]
 an index and its records give the same bytes: true
 batches: 1 kept, 1 added

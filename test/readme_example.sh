@@ -13,5 +13,9 @@ as_importer examples/basic.stet | diff - src/main.stet
 
 readme_block stet 2 > src/main.stet
 readme_block text 2 | expect_output
+as_importer examples/nearest.stet | diff - src/main.stet
+
+readme_block stet 3 > src/main.stet
+readme_block text 3 | expect_output
 test -e "$(readme_says '\.season')"
 as_importer examples/merge.stet | diff - src/main.stet
