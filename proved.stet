@@ -163,7 +163,6 @@ proof fn archive_is_described(
   claim file[index.size..] == all and index.record_size == record_size
   claim index.describes_all(file)
 
-  prove file[index.size..] == all and index.record_size == record_size
   prove every moment in Int.min_value()..=Int.max_value() { index.describes(file, moment) } by {
     stored_index_describes(index, file, moment)
   }

@@ -201,6 +201,7 @@ pub proof fn window_has_rank(index: Index, file: [u8], moment: Int, window: Wind
       and is_first_at_or_after(part, moment, at)
   }
 
+  // A window starts and ends between records, so it has the same times as that part of the file.
   times_in_part(file[index.size..], index.record_size, window.first, window.end)
   if is_in_order(times) { rank_is_first(times, moment) }
 }
