@@ -186,31 +186,31 @@ It times a season's archive of 100 million 16-byte strikes, with lookups one at 
 It peaks at 3.25 GB, of which 3.2 GB are the caller's records and the encoded archive.
 
 ## What's proved
-These hold for any timestamps, and for any archive of up to 256 TiB, as long as memory lasts.
+These hold for any timestamps, and for any archive of up to 256 TiB, as long as memory lasts. Running out of it ends your program, and a file's header decides how large its index and its windows are. So before a lookup in a stranger's file, check its `index.max_error()` and `index.record_size`.
 
 **The error bound**
-- For every moment, the segments as they're stored predict its position to within `max_error`, after rounding. That's so for `encode`, `Indexer` and `disk.save`, however the records were batched, and after a rejected batch.
-- That covers the fit that callers get, which takes most records 32 at a time, in floats. Whenever the floats give a range of slopes, it's exactly the range that integers would. When they can't tell, those records are fitted one at a time.
+- For every moment, the segments as they're stored predict its position to within `max_error`, after rounding. That's so for `encode` and `Indexer`, however the records were batched, and after a rejected batch. For `disk.save`, see "Saving a file".
+- The fit uses floats for speed, and their rounding never breaks that bound.
 
 **In memory**
 - Any records in time order make an archive that opens, and that holds them unchanged. Other records are rejected, and `encode` never panics.
-- An `Indexer` accepts a batch exactly when it's whole records that carry on in time order.
 - For any moment, that archive's `find` gives the first strike at or after it, with that record's bytes, or none if there isn't one. It never fails.
-- A lookup's window has at most `2 * max_error + 2` records.
+- An `Indexer` accepts a batch exactly when it's whole records that carry on in time order.
+- The window around a prediction has at most `2 * max_error + 2` records. It isn't proved that lookups keep to that size, but it's tested for files.
 - An archive opens exactly when its header and segments are possible and match their CRC-32s, and it has the size that its header gives. So one that's cut short never opens.
 - No bytes can make `Archive.open` or `Archive.find` panic or loop forever.
 
-**Reading a file.** The first four suppose that nothing writes the file during a call, or overwrites it once it's open. Any call may also fail with the disk's `io.Error`.
+**Reading a file.** What's said of a file's answers, here and under "The nearest strike", supposes that nothing writes the file during a call, or overwrites it once it's open. Any call may also fail with the disk's `io.Error`. A *sound* archive is one like those that `encode` makes: its records are in order, and its index keeps the error bound for them.
 - `Reader.open` accepts exactly the archives that `Archive.open` does, and gets the index that the file stores.
-- In a file that holds an archive like `encode`'s, `find` gives the first strike at or after the moment, with that record's bytes, or none if there isn't one. That's so for windows of any size.
+- In a sound archive, `find` gives the first strike at or after the moment, with that record's bytes, or none if there isn't one. That's so for windows of any size.
 - `records` returns the file's bytes for those positions, and only refuses if the file ends too soon.
 - If the file is cut short after it's opened, `find` still gives the right strike, or fails.
 - `find` reads the file at most once, and asks for just its window.
-- No file can make `open`, `find` or `records` panic. Asking `records` for positions beyond the record count does.
+- No file can make `open`, `find` or `records` panic. But `records` does panic if you ask for positions that the archive doesn't have.
 
-**The nearest strike.** For a file, these suppose what the first four above do, and a call may also fail with the disk's `io.Error`.
-- In an archive like `encode`'s, `find_nearest` gives the strike that comparing the moment with every strike would choose, with its position, time, record and exact offset. That includes both rules for ties. It gives none exactly when the archive is empty or no strike is within the tolerance, and it never fails.
-- Such an archive gives the same answer in a file as in memory.
+**The nearest strike**
+- In a sound archive, `find_nearest` gives the strike that comparing the moment with every strike would choose, with its position, time, record and exact offset. That includes both rules for ties. It gives none exactly when the archive is empty or no strike is within the tolerance, and only the disk can make it fail.
+- A sound archive gives the same answer in a file as in memory.
 - If the records are in order, no index can make it give a wrong answer, and nor can a file that's cut short after it's opened. It gives the right one, or fails.
 - In a file, it reads the moment's window at most once, and makes at most one `find`. It reads nothing else.
 - No archive can make it panic.
@@ -218,20 +218,20 @@ These hold for any timestamps, and for any archive of up to 256 TiB, as long as 
 **Saving a file**
 - The records to be saved are exactly the batches that were accepted, in order, and the index is fitted to those. A batch that's rejected, or whose write fails, adds nothing.
 - Each byte that goes to the scratch file is written at its own offset, and only leaves memory once that write has succeeded.
-- If the scratch file gives back what was written, the pieces that are made for the new file are the index and then those records, with no byte changed, skipped or repeated. Together they're an archive like `encode`'s. They're made once, and the copy only succeeds once every piece has been passed on.
+- If the scratch file gives back what was written, the bytes for the new file are the index and then those records, with none changed, skipped or repeated. Together they're a sound archive. They're copied once, and the copy only succeeds if all of them were passed on to be written.
 - That copy changes no file but the one that you named.
 
-Those four are proved of saving/. The two lines there that hand each piece to std's `save_with` are only tested, and so are the few lines of `disk.save` that try the name, open the scratch file and pass the batches on.
+Those four are proved of a save's core, in saving/. The few lines around it are only tested. They try the name, open the scratch file, give the core your name, record size, error and batches, and write the bytes that it passes on.
 
-**Merging.** These are proved of merging/, which files and memory share. They suppose that each read of an archive gives the records that it asked for.
-- When a merge finishes, it has written exactly the target's records outside any replaced period, every delivered archive's, and the batches that were accepted. None is lost, repeated or changed.
+**Merging**
+- When a merge finishes, its result has exactly the target's records outside any replaced period, every delivered archive's, and the batches that were accepted. None is lost, repeated or changed.
 - They're in time order. At a shared moment the target's come first, then each archive's in the order listed, or the batches', and each keeps its own order.
 - The counts of those kept, dropped and added are right.
 - A batch that's rejected, or whose call fails on a read or a write, adds nothing, and what was merged so far isn't lost.
-- Unless reading or writing the earlier records fails, a batch is accepted exactly when it's whole records, in the period, that are in time order and no earlier than the last one accepted.
+- A batch is accepted exactly when it's whole records, in the period, that are in time order and no earlier than the last one accepted. That's unless merging the earlier records fails. It's only tested that this doesn't happen with sound archives and a working disk.
 - A merge is refused at the start if its period ends before it starts, or its record sizes differ.
 
-The lines in disk.stet and strikes.stet that give a merge its archives and take its output are only tested. For a file, that output goes to the save above.
+Those are proved of a merge's core, in merging/, which files and memory share. The few lines around it are only tested. They tell the core each archive's record size and count, read the records that it asks for, and pass its result on to be indexed and stored. For a file, that's done by the save above.
 
 ## What's checked at run time
 An index can have good checksums and still not describe its records. Each lookup checks its answer against the edges of its window, and fails with `:wrong_index` if they don't confirm it. It's proved that, with this check, no index can make either `find` give a wrong answer about records that are in order.
