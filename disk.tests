@@ -731,14 +731,85 @@ test "a merge can carry on after a failed read or write, which adds none of that
   expect target_is("50e 100a 250b 250c 250f 260g 270h 900d")
 }
 
-test "a save during a merge is replaced whole, and never mixed into it" {
+// Merges 500 into an archive, and calls `meanwhile` before it says that there are no more records.
+fn merge_500(folder: grants.Writable, name: Str, meanwhile: fn() fails io.Error) -> MergeCounts {
+  merge(folder, name, 12, add => {
+    add(records("500e"))
+    meanwhile()
+  })
+}
+
+const next_season = "5000x 6000y"
+
+fn holds(name: Str, text: Str) -> Bool { Fs.files.get(name) == archive_of(text) }
+
+// Makes 2026/s and 2027/s, and a link to 2026 that's called current.
+fn set_seasons() {
+  for (season, text) in [("2026", old_strikes), ("2027", next_season)] {
+    io.make_folders("./{season}")
+    io.save("./{season}/s", archive_of(text))
+  }
+
+  file_details.make_symlink("2026", "current")
+}
+
+fn switch_to(season: Path) {
+  file_details.make_symlink(season, "next")
+  io.rename("next", "current")
+}
+
+test "a change of season during a merge leaves each archive its own strikes" {
+  set_seasons()
+  is_granted = each(true, false)
+  folder = if is_granted { grants.writable("current") } else { grants.writable(".") }
+  name = if is_granted { "s" } else { "current/s" }
+  expect merge_500(folder, name, () => {
+    switch_to("2027")
+    expect merge(folder, name, 12, add => add(records("7000z"))) succeeds
+  }) fails _
+
+  expect holds("2026/s", old_strikes) and holds("2027/s", "{next_season} 7000z")
+}
+
+test "a merge doesn't replace an archive that was renamed into its target's place" {
   set_target()
-  _ = merge_in_pieces(grants.writable("."), "storm", [], 12, none, 12, add => {
-    add(records("50e"))
-    save(grants.writable("."), "storm", 12, other => other(records("1w 300x 400y 950z")))
+  io.save("other", archive_of(next_season))
+  expect merge_500(grants.writable("."), "storm", () => {
+    io.rename("storm", "old")
+    io.rename("other", "storm")
+  }) fails _
+
+  expect holds("old", old_strikes) and target_is(next_season)
+}
+
+test "a merge doesn't bring back a target that was deleted" {
+  set_target()
+  expect merge_500(grants.writable("."), "storm", () => io.remove("storm")) fails _
+  expect io.list_names(".") == [".storm.lock"]
+}
+
+fn save_text(text: Str) {
+  save(grants.writable("."), "storm", 12, add => add(records(text)))
+}
+
+test "a save during a merge stands, and the merge can be delivered again" {
+  (saved, kept, merged) =
+    each(("600w", 1, "500e 600w"), ("100a 250b 250c 901d", 4, "100a 250b 250c 500e 901d"))
+
+  set_target()
+  expect merge_500(grants.writable("."), "storm", () => expect save_text(saved) succeeds) fails _
+  expect target_is(saved)
+  expect deliver("500e") == counted(kept, 0, 1) and target_is(merged)
+}
+
+test "a save that finishes after a merge replaces its result" {
+  set_target()
+  save(grants.writable("."), "storm", 12, add => {
+    add(records("600w"))
+    expect deliver("500e") == counted(4, 0, 1)
   })
 
-  expect target_is("50e {old_strikes}")
+  expect target_is("600w")
 }
 
 test "a file's nearest strike: before, after, halfway, beyond the ends, and within a tolerance" {
