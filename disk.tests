@@ -1,7 +1,7 @@
 import crc
 import file_details
 import sim
-import system { FakeDisk }
+import system { At, FakeDisk, FileAccess, OpenFile, OpenMode, Overwrite }
 import tasks
 
 import ./index/nearest { expect_four_strikes, expect_plain_answers, strike_at }
@@ -753,6 +753,15 @@ fn set_seasons() {
   file_details.make_symlink("2026", "current")
 }
 
+// The link may be the granted folder, or part of the name.
+fn current_target() -> (grants.Writable, Text) {
+  if each(true, false) {
+    (grants.writable("current"), "s")
+  } else {
+    (grants.writable("."), "current/s")
+  }
+}
+
 fn switch_to(season: Path) {
   file_details.make_symlink(season, "next")
   io.rename("next", "current")
@@ -760,9 +769,7 @@ fn switch_to(season: Path) {
 
 test "a change of season during a merge leaves each archive its own strikes" {
   set_seasons()
-  is_granted = each(true, false)
-  folder = if is_granted { grants.writable("current") } else { grants.writable(".") }
-  name = if is_granted { "s" } else { "current/s" }
+  (folder, name) = current_target()
   expect merge_500(folder, name, () => {
     switch_to("2027")
     expect merge(folder, name, 12, add => add(records("7000z"))) succeeds
@@ -810,6 +817,192 @@ test "a save that finishes after a merge replaces its result" {
   })
 
   expect target_is("600w")
+}
+
+// Another program, which renames things just before one of this one's calls on files.
+type Meddler {
+  renames: List<(Path, Path)>,
+  calls_left: Int,
+  // It may undo them, just before one of the reads that follow.
+  reads_left: Int? = none,
+}
+
+fn Meddler.step(edit self) {
+  @calls_left -= 1
+  if @calls_left == -1 {
+    for (from, to) in @renames { rename_now(from, to) }
+  }
+}
+
+fn Meddler.step_to_read(edit self) {
+  if @calls_left < 0 and @reads_left is some(left) {
+    if left == 0 {
+      for (from, to) in @renames.reversed() { rename_now(to, from) }
+    }
+
+    @reads_left = left - 1
+  }
+
+  @step()
+}
+
+fn rename_now(from: Path, to: Path) { expect Fs.rename(:path(from), :path(to)) is :done }
+
+port Meddling = Meddler { step, step_to_read }
+
+// A disk that lets the meddler go first. It leaves out a merge's last write, sync and rename, which
+// README.md gives as the limit.
+type Watched {}
+
+Watched is Disk {
+  fn open(self, at: At, mode: OpenMode, access: FileAccess) -> Disk.open {
+    Meddling.step()
+    Disk.open(at, mode, access)
+  }
+
+  fn draft(self, folder: OpenFile, name: [u8], how: Overwrite, mode: Int?) -> Disk.draft {
+    Meddling.step()
+    Disk.draft(folder, name, how, mode)
+  }
+
+  fn read_at(self, f: OpenFile, at: Int, edit into: [u8]) -> Disk.read_at {
+    Meddling.step_to_read()
+    Disk.read_at(f, at, edit into)
+  }
+
+  forward open_like,
+    open_to_change,
+    open_above,
+    save_target,
+    draft_in_turn,
+    draft_like,
+    create_to_replace,
+    publish,
+    copy_range,
+    read_at_yielding,
+    write_at,
+    sync,
+    sync_yielding,
+    resize,
+    reserve,
+    truncate_and_reopen,
+    size,
+    stat_file,
+    lock,
+    is_locked,
+    sync_parent,
+    unlink,
+    keep_open,
+    free_space,
+    close,
+    real_path
+}
+
+Watched is FileInfo {
+  fn open_parent(self, path: Path, how: OpenMode) -> FileInfo.open_parent {
+    Meddling.step()
+    FileInfo.open_parent(path, how)
+  }
+
+  forward stat,
+    stat_of,
+    id_of,
+    read_folder,
+    read_names,
+    read_link_in,
+    disk_space,
+    get_attribute,
+    read_attributes,
+    check_access,
+    has_writer_in,
+    real_path_of,
+    take_cause,
+    forget_causes,
+    are_new_files_private
+}
+
+Watched is Fs {
+  fn stat_path(self, at: At) -> Fs.stat_path {
+    Meddling.step()
+    Fs.stat_path(at)
+  }
+
+  forward begin, read, write, list, list_with_stat, prefetch, mkdir, mkdir_above, rename, remove
+}
+
+fn swapping(a: Path, b: Path) -> List<(Path, Path)> { [(a, "aside"), (b, a), ("aside", b)] }
+
+// Ways to give current/s another meaning, if the link `next` leads to 2027.
+fn ways_to_meddle() -> List<List<(Path, Path)>> {
+  [
+    swapping("current", "next"),
+    swapping("2026", "2027"),
+    swapping("2026/s", "2027/s"),
+    swapping("2026/s", "2027/s") + swapping("current", "next"),
+    [("2026/s", "2026/old")],
+    [("2026", "old")],
+    [("current", "old")],
+  ]
+}
+
+// A merge in these tests makes fewer calls than this.
+const enough_calls = 40
+
+// Whether there are just these archives, whatever their names are now.
+fn archives_are(texts: [Str]) -> Bool {
+  Fs.files.values().filter(bytes => not bytes.is_empty()).sorted()
+    == texts.map(text => archive_of(text)).sorted()
+}
+
+// Merges 500 into current/s, and checks that one archive gained it, or else that none changed.
+fn expect_no_harm(take other: Meddler) {
+  set_seasons()
+  file_details.make_symlink("2027", "next")
+  (folder, name) = current_target()
+  var is_merged = true
+  with Meddling = other, Disk, FileInfo, Fs = Watched {} {
+    _ = merge_in_pieces(folder, name, [], 12, none, 30, add => add(records("500e"))) catch _ {
+      is_merged = false
+    }
+
+    expect Meddling.step.calls.size + Meddling.step_to_read.calls.size < enough_calls
+  }
+
+  if is_merged {
+    expect archives_are(["100a 250b 250c 500e 900d", next_season])
+      or archives_are([old_strikes, "500e {next_season}"])
+  } else {
+    expect archives_are([old_strikes, next_season])
+  }
+}
+
+test "whenever files, folders or links move, a merge adds to one archive or changes none" {
+  expect_no_harm(Meddler { renames: each(ways_to_meddle()), calls_left: each(0..enough_calls) })
+}
+
+test "that's so even if they move back while it's reading or copying records" {
+  expect_no_harm(Meddler {
+    renames: each(ways_to_meddle()[..3]),
+    calls_left: each(0..enough_calls),
+    reads_left: each(0, 2, 5),
+  })
+}
+
+test "whenever its link is switched, a merge only succeeds if it had that archive's turn" {
+  set_seasons()
+  file_details.make_symlink("2027", "next")
+  (folder, name) = current_target()
+  other = Meddler { renames: swapping("current", "next"), calls_left: each(0..enough_calls) }
+  var has_turn = false
+  with Meddling = other, Disk, FileInfo, Fs = Watched {} {
+    _ = merge(folder, name, 12, _ => {
+      _ = merge(folder, name, 99, _ => {}) catch e { has_turn = e is CantMerge.busy }
+    }) catch _ {
+      return
+    }
+  }
+
+  expect has_turn
 }
 
 test "a file's nearest strike: before, after, halfway, beyond the ends, and within a tolerance" {
