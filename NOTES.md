@@ -18,6 +18,7 @@ None.
 12. A merge that fails or is cut off never leaves part of its work in the target. Rule 5, and what's said below about a save's failures, hold for a merge too.
 13. When I ask for the strike nearest to a moment, I get the one that comparing my moment with every strike would choose, with its exact offset: its time minus my moment. Halfway between two, the earlier wins, and of several at that time I get the one that a lookup of it finds. I get none only if the archive is empty, or the nearest is farther than my tolerance.
 14. An archive gives the same nearest strike in a file as in memory. Asking for it fails in the same ways as a lookup, and needs no more permissions.
+15. A merge never replaces an archive that it didn't read, within the limit that README.md gives. If its name comes to mean another file, or none, it either finishes in the archive that it read, or fails with `TargetChanged` and changes no archive.
 
 ## Other rules
 - Of several strikes that share a moment, a lookup finds the one that was added first.
@@ -36,5 +37,6 @@ None.
 - A merge drops the target's records by the moments that they store, and only those that it keeps have to be in order. So replacing a period can mend damage inside it.
 - A merge doesn't wait for its turn, but fails as busy. A plain save takes no turn.
 - A delivered archive is what its `Reader` opened, even if that name has since been replaced. If it's the target itself, its strikes are added again.
-- If the target is deleted in the instant between a merge's finding it and opening it, the merge fails as `:truncated`, and leaves an empty file of that name.
+- If the target is deleted in the instant between a merge's finding it and opening it, the merge fails with `TargetChanged`, and leaves an empty file of that name.
+- A merge also fails with `TargetChanged` if its target is only touched, or if its lock file is deleted or replaced.
 - A lock file's name has only the first 249 bytes of its target's, so targets whose names start with the same 249 share their turns.

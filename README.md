@@ -139,13 +139,21 @@ The target becomes just what a save of the merged records would give, with its o
 | `Damaged` | The target is truncated or its index is damaged. `Reader.open` says so of a delivered archive | No |
 | `BadRecords` | A batch has a `:partial_record`, or a record that's `:out_of_order` or `:outside_period`. It has added nothing, so you may catch that and carry on. In a delivered archive, `:outside_period` fails the merge. Positions count within the delivery | Yes |
 | `Damaged` | Stored records that would be kept are out of order: `:unsorted_target`, or `:unsorted_delivery` with the archive's place in your list | Maybe |
+| `TargetChanged` | The name has come to mean another file, or none, or the target has been written. No archive has changed, so it's safe to deliver again | Maybe |
 | `io.Error` | The disk fails, or the task is canceled | Maybe |
 
 A merge that fails or is cut off leaves the target as it was, and an open `Reader` always keeps the archive that it opened. As with a save, if the disk fails in the very last step, the whole new archive may be there instead. So after an `io.Error`, look before you repeat a merge that has no period.
 
 **Merges into one target take turns,** whether they're in tasks or in separate programs. While one has the target, the others fail with `CantMerge.busy`, so wait a little and try again. A turn is a lock on an empty file that stays beside the target: `.season.strikes.lock` for `season.strikes`. The lock ends when its program does, so a killed merge blocks nobody. Don't delete that file while merges may be running. Everyone who merges has to be able to write it.
 
-**A plain save doesn't take turns with a merge.** If they overlap, the one that finishes last replaces the other's archive. Lookups take no turn either, and never wait for one. But like a save, a merge keeps its core busy, so if other tasks there have to run meanwhile, call it inside `tasks.uncanceled` and `cores.without_blocking`.
+**A plain save doesn't take turns with a merge.** If it finishes during one, it stands, and the merge fails with `TargetChanged`. If it finishes afterward, it replaces the merge's result. Lookups take no turn either, and never wait for one.
+
+**A merge only replaces the archive that it read.** It checks that the name still means that file, with the same size and modification time, and beside the same lock file. So it also fails with `TargetChanged` if a link is switched, or the target or its folder is renamed or deleted. The last check comes after all the records have been taken and copied, and these are the limits:
+- **The last step can't be guarded.** From that check on, the system flushes the new file to the disk and renames it. That took 4 ms for twenty million strikes here, and takes longer on a slow or busy disk. An archive that's saved or renamed into the target's own folder just then is replaced, and a target that's removed just then comes back. But switching a link or renaming a folder is safe even then, and the merge finishes where it read.
+- **Nor can the instant in which it opens a file or a folder.** It checks on both sides of that, so it only misses a change that's made and undone between the two. A name that vanishes just then may give an `io.Error`, or be left as an empty file.
+- It can't tell two folders apart if both the target and its lock file are hard links that they share.
+
+Like a save, a merge keeps its core busy, so if other tasks there have to run meanwhile, call it inside `tasks.uncanceled` and `cores.without_blocking`.
 
 **It needs free disk space for the result twice,** beside the old target, as a save does. So merging into the demo's 321 MB needs 643 MB more while it runs. Its memory is a save's, plus the archives' indexes and up to 8 MiB of buffers, or a record from each archive if that's more. Each delivered archive is an open `Reader`, so it counts toward the system's limit on open files.
 
@@ -244,6 +252,7 @@ Unlike `encode`, `Indexer`, `disk.save` and the merges aren't proved never to pa
 - That a save which fails or is cut off leaves a whole archive, either the old one or the new. That's tried with simulated crashes, power cuts, failing disks and saves at the same time.
 - That a save to a name that can't be saved takes no records, and that a canceled one leaves no other file.
 - That a merge of sound archives succeeds, and gives a save's bytes, in a file and in memory. That's tried against a plain sort, and at twenty million strikes.
+- That a merge only replaces the archive that it read. That's tried with files, folders and links moved before each call that finds or reads a file.
 - That merges take turns, and that one which fails or is cut off leaves a whole archive. That's tried with simulated faults, with eight real programs at once, and with one that's killed.
 - Which failure a merge gives, the position that it names, and that it takes no records where the table above says so. That includes refusing a damaged target.
 - Which failure `find_nearest` gives for a wrong index or a file that's been cut short, and that it makes no second read when the first shows the answer.

@@ -17,10 +17,12 @@ import ./index/lookup { window_is_enough }
 import ./index/nearest { Nearest, is_right_nearest, nearest_time }
 import ./index/records { is_in_order, times_in }
 import ./merging/merger { Merger, Part, Stored }
-import ./merging/turns { with_turn }
+import ./merging/turns { Turn, with_turn }
 import ./saving/draft { Draft }
 import ./saving/scratch { PieceSize, default_piece_size }
-import ./strikes { BadRecords, CantMerge, Damaged, Index, MergeCounts, Period, RecordSize, Strike }
+import ./strikes {
+  BadRecords, CantMerge, Damaged, Index, MergeCounts, Period, RecordSize, Strike, TargetChanged,
+}
 
 // A window of up to this many bytes is read onto the stack. With the default error, that's for
 // records of up to 24 bytes.
@@ -371,13 +373,15 @@ pub fn save<E>(
   save_in_pieces(folder, name, record_size, max_error, default_piece_size, fill)
 }
 
-// Writes and copies the records about `piece_size` bytes at a time.
+// Writes and copies the records about `piece_size` bytes at a time. `confirm` can stop it from
+// replacing the file.
 fn save_in_pieces<E>(
   folder: grants.Writable,
   name: Str,
   record_size: RecordSize,
   max_error: u32,
   piece_size: PieceSize,
+  confirm: fn() fails E | io.Error = do_nothing,
   fill: fn(fn([u8]) fails BadRecords | io.Error) fails E | BadRecords | io.Error,
 ) fails E | BadRecords | io.Error {
   // The caller may not be able to supply its records again.
@@ -394,9 +398,11 @@ fn save_in_pieces<E>(
 
     var draft = Draft(record_size, max_error, piece_size)
     fill(batch => draft.add(batch, file))
-    draft.save(folder, name, file)
+    draft.save(folder, name, file, confirm)
   })
 }
+
+fn do_nothing() {}
 
 // Begins a save and abandons it, which tries the name and leaves any old file as it was.
 fn check_can_save(folder: grants.Writable, name: Str) fails io.Error {
@@ -415,6 +421,7 @@ type Abandoned {}
 // name can't be saved, or the archive is cut short or has a damaged index.
 //
 // While one merge has an archive, others fail with `CantMerge.busy`. A `save` takes no turn.
+// If that, or anything else, gives the name another meaning, the merge fails with `TargetChanged`.
 pub fn merge<E>(
   folder: grants.Writable,
   name: Str,
@@ -423,7 +430,8 @@ pub fn merge<E>(
   fill: fn(
     fn([u8]) fails BadRecords | Damaged | io.Error,
   ) fails E | BadRecords | Damaged | io.Error,
-) -> MergeCounts fails E | BadRecords | CantMerge | Damaged | io.Error uses Random, files {
+) -> MergeCounts fails E | BadRecords | CantMerge | Damaged | TargetChanged | io.Error
+    uses Random, files {
   merge_in_pieces(folder, name, [], record_size, replacing, default_piece_size, fill)
 }
 
@@ -433,7 +441,8 @@ pub fn merge_archives(
   name: Str,
   archives: [Reader],
   replacing: Period? = none,
-) -> MergeCounts fails BadRecords | CantMerge | Damaged | io.Error uses Random, files {
+) -> MergeCounts fails BadRecords | CantMerge | Damaged | TargetChanged | io.Error
+    uses Random, files {
   merge_in_pieces(folder, name, archives, none, replacing, default_piece_size, _ => {})
 }
 
@@ -448,16 +457,24 @@ fn merge_in_pieces<E>(
   fill: fn(
     fn([u8]) fails BadRecords | Damaged | io.Error,
   ) fails E | BadRecords | Damaged | io.Error,
-) -> MergeCounts fails E | BadRecords | CantMerge | Damaged | io.Error {
-  with_target(folder, name, target => {
+) -> MergeCounts fails E | BadRecords | CantMerge | Damaged | TargetChanged | io.Error {
+  with_target(folder, name, (target, turn) => {
     size = target.index.record_size
     stored = [Stored(target.index)] + archives.map(archive => Stored(archive.index))
     var merging = Merger(stored, record_size else size, replacing, piece_size)
     var counts = MergeCounts {}
-    save_in_pieces(folder, name, size, target.index.max_error(), piece_size, write => {
-      fill(batch => merging.add(batch, part => read_source(target, archives, part), write))
-      counts = merging.finish(part => read_source(target, archives, part), write)
-    })
+    save_in_pieces(
+      folder,
+      name,
+      size,
+      target.index.max_error(),
+      piece_size,
+      () => turn.confirm(folder, name),
+      write => {
+        fill(batch => merging.add(batch, part => read_source(target, archives, part), write))
+        counts = merging.finish(part => read_source(target, archives, part), write)
+      },
+    )
 
     counts
   })
@@ -477,8 +494,8 @@ fn read_source(target: Target, archives: [Reader], part: Part) -> List<u8>
 fn with_target<E>(
   folder: grants.Writable,
   name: Str,
-  f: fn(Target) -> MergeCounts fails E | io.Error,
-) -> MergeCounts fails E | CantMerge | Damaged | io.Error {
+  f: fn(Target, Turn) -> MergeCounts fails E | io.Error,
+) -> MergeCounts fails E | CantMerge | Damaged | TargetChanged | io.Error {
   // `with_open` would create a missing file, and follow a link.
   if folder.readable.stat(name)?.kind != :file {
     check_can_save(folder, name)
@@ -486,7 +503,8 @@ fn with_target<E>(
   }
 
   // The target is only opened in this merge's turn, so it has the strikes of every earlier one.
-  with_turn(folder, name, () => folder.with_open(name, durable: false, file => {
-    f(Target { index: read_index(:granted(file)), file: :granted(file) })
+  with_turn(folder, name, turn => folder.with_open(name, durable: false, file => {
+    turn.confirm(folder, name)  // So the file that was opened is the one that was found.
+    f(Target { index: read_index(:granted(file)), file: :granted(file) }, turn)
   }))
 }

@@ -743,6 +743,11 @@ const next_season = "5000x 6000y"
 
 fn holds(name: Str, text: Str) -> Bool { Fs.files.get(name) == archive_of(text) }
 
+// This leaves out lock files, and open files that have lost their names.
+fn all_archives() -> Map<Text, List<u8>> {
+  Fs.files.filter((name, bytes) => not bytes.is_empty() and not name.has(0))
+}
+
 // Makes 2026/s and 2027/s, and a link to 2026 that's called current.
 fn set_seasons() {
   for (season, text) in [("2026", old_strikes), ("2027", next_season)] {
@@ -773,7 +778,7 @@ test "a change of season during a merge leaves each archive its own strikes" {
   expect merge_500(folder, name, () => {
     switch_to("2027")
     expect merge(folder, name, 12, add => add(records("7000z"))) succeeds
-  }) fails _
+  }) fails TargetChanged {}
 
   expect holds("2026/s", old_strikes) and holds("2027/s", "{next_season} 7000z")
 }
@@ -784,15 +789,47 @@ test "a merge doesn't replace an archive that was renamed into its target's plac
   expect merge_500(grants.writable("."), "storm", () => {
     io.rename("storm", "old")
     io.rename("other", "storm")
-  }) fails _
+  }) fails TargetChanged {}
 
   expect holds("old", old_strikes) and target_is(next_season)
 }
 
 test "a merge doesn't bring back a target that was deleted" {
   set_target()
-  expect merge_500(grants.writable("."), "storm", () => io.remove("storm")) fails _
+  expect merge_500(grants.writable("."), "storm", () => io.remove("storm")) fails TargetChanged {}
   expect io.list_names(".") == [".storm.lock"]
+}
+
+test "a merge fails as changed, whatever else its name has come to mean" {
+  set_seasons()
+  io.save("/tmp/s", archive_of(next_season))
+  way = each(0..7)
+  var before = all_archives()
+  expect merge_500(grants.writable("."), "current/s", () => {
+    match way {
+      0 => switch_to("nowhere")
+      1 => switch_to("current")
+      2 => switch_to("2027/s")
+      3 => switch_to("/tmp")
+      4 => io.remove_tree("2026")
+      5 => {
+        io.rename("2026/s", "2026/old")
+        file_details.make_symlink("old", "2026/s")
+      }
+      else => io.open_to_write("2026/s").add("more")
+    }
+
+    before = all_archives()
+  }) fails TargetChanged {}
+
+  expect all_archives() == before
+}
+
+test "a merge goes ahead if its link is made again, and leads to the same folder" {
+  set_seasons()
+  (folder, name) = current_target()
+  expect merge_500(folder, name, () => switch_to("2026")) == counted(4, 0, 1)
+  expect holds("2026/s", "100a 250b 250c 500e 900d")
 }
 
 fn save_text(text: Str) {
@@ -804,7 +841,11 @@ test "a save during a merge stands, and the merge can be delivered again" {
     each(("600w", 1, "500e 600w"), ("100a 250b 250c 901d", 4, "100a 250b 250c 500e 901d"))
 
   set_target()
-  expect merge_500(grants.writable("."), "storm", () => expect save_text(saved) succeeds) fails _
+  expect merge_500(
+    grants.writable("."),
+    "storm",
+    () => expect save_text(saved) succeeds,
+  ) fails TargetChanged {}
   expect target_is(saved)
   expect deliver("500e") == counted(kept, 0, 1) and target_is(merged)
 }
@@ -846,9 +887,11 @@ fn Meddler.step_to_read(edit self) {
   @step()
 }
 
+fn Meddler.came_last(self) -> Bool { @calls_left == -1 }
+
 fn rename_now(from: Path, to: Path) { expect Fs.rename(:path(from), :path(to)) is :done }
 
-port Meddling = Meddler { step, step_to_read }
+port Meddling = Meddler { step, step_to_read, came_last }
 
 // A disk that lets the meddler go first. It leaves out a merge's last write, sync and rename, which
 // README.md gives as the limit.
@@ -950,8 +993,7 @@ const enough_calls = 40
 
 // Whether there are just these archives, whatever their names are now.
 fn archives_are(texts: [Str]) -> Bool {
-  Fs.files.values().filter(bytes => not bytes.is_empty()).sorted()
-    == texts.map(text => archive_of(text)).sorted()
+  all_archives().values().sorted() == texts.map(text => archive_of(text)).sorted()
 }
 
 // Merges 500 into current/s, and checks that one archive gained it, or else that none changed.
@@ -959,13 +1001,24 @@ fn expect_no_harm(take other: Meddler) {
   set_seasons()
   file_details.make_symlink("2027", "next")
   (folder, name) = current_target()
+  is_missing = other.renames.size == 1  // The other ways leave an archive under the name.
+  is_twofold = other.renames.size == 6
   var is_merged = true
   with Meddling = other, Disk, FileInfo, Fs = Watched {} {
-    _ = merge_in_pieces(folder, name, [], 12, none, 30, add => add(records("500e"))) catch _ {
+    _ = merge_in_pieces(folder, name, [], 12, none, 30, add => add(records("500e"))) catch e {
       is_merged = false
+      if is_missing {
+        expect e is TargetChanged(_) | CantMerge.missing_target | io.Error { reason: :missing, .. }
+      } else {
+        expect e is TargetChanged(_)
+      }
     }
 
     expect Meddling.step.calls.size + Meddling.step_to_read.calls.size < enough_calls
+
+    // The limit begins with the last check, which looks at the folder and then at the archive. So
+    // it can miss an archive that changes folders between the two.
+    if is_twofold and Meddling.came_last() { return }
   }
 
   if is_merged {
@@ -997,7 +1050,7 @@ test "whenever its link is switched, a merge only succeeds if it had that archiv
   with Meddling = other, Disk, FileInfo, Fs = Watched {} {
     _ = merge(folder, name, 12, _ => {
       _ = merge(folder, name, 99, _ => {}) catch e { has_turn = e is CantMerge.busy }
-    }) catch _ {
+    }) catch TargetChanged(_) {
       return
     }
   }

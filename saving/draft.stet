@@ -37,8 +37,15 @@ pub fn Draft.add(edit self, batch: [u8], file: grants.File) fails BadRecords | i
   }
 }
 
-// Replaces the file `name` with the archive.
-pub fn Draft.save(take self, folder: grants.Writable, name: Str, file: grants.File) fails io.Error {
+// Replaces the file `name` with the archive, unless `confirm` fails. That's called on either side
+// of settling the name's folder, and again once the records have been copied.
+pub fn Draft.save<E>(
+  take self,
+  folder: grants.Writable,
+  name: Str,
+  file: grants.File,
+  confirm: fn() fails E | io.Error,
+) fails E | io.Error {
   spec all = old @scratch.records
   spec fitted = old @builder
 
@@ -60,5 +67,12 @@ pub fn Draft.save(take self, folder: grants.Writable, name: Str, file: grants.Fi
 
   Draft { builder, scratch: parked } = take self
   index = builder.finish()
-  folder.save_with(name, add => parked.copy_behind(index, file, add))
+  confirm()
+
+  // This opens the folder first and keeps to it, wherever a link or a rename then takes the name.
+  folder.save_with(name, add => {
+    confirm()
+    parked.copy_behind(index, file, add)
+    confirm()
+  })
 }
