@@ -1,0 +1,12 @@
+#!/bin/sh
+# README.md's advice for letting other tasks run is safe, whenever the task is stopped.
+. test/importers/setup.sh
+
+new_program stopper
+allow_files
+as_importer bench/stopper.stet > src/main.stet
+stet build
+mkdir archives
+cd archives
+../tmp/main 1000 1
+../tmp/main 20 20000000
