@@ -153,7 +153,9 @@ A merge that fails or is cut off leaves the target as it was, and an open `Reade
 - **Nor can the instant in which it opens a file or a folder.** It checks on both sides of that, so it only misses a change that's made and undone between the two. A name that vanishes just then may give an `io.Error`, or be left as an empty file.
 - It can't tell two folders apart if both the target and its lock file are hard links that they share.
 
-Like a save, a merge keeps its core busy, so if other tasks there have to run meanwhile, call it inside `tasks.uncanceled` and `cores.without_blocking`.
+**Like a save, a merge keeps its core busy.** If other tasks there have to run meanwhile, call it as `tasks.uncanceled(forever, () => cores.without_blocking(() => …))`. It then runs to its end and returns its counts, even if the task is canceled or runs out of time. To give up early, have your own function fail in place of its next batch. It may put limits on its own waits.
+
+**No limit but `forever` is safe there,** and nor is `cores.without_blocking` by itself. Once that's interrupted, every call on files fails, including those that clean up. So a `cores.Interrupted` may leave the files that a kill would, and the merge may have happened, or still be about to. Look at the target before you repeat it.
 
 **It needs free disk space for the result twice,** beside the old target, as a save does. So merging into the demo's 321 MB needs 643 MB more while it runs. Its memory is a save's, plus the archives' indexes and up to 8 MiB of buffers, or a record from each archive if that's more. Each delivered archive is an open `Reader`, so it counts toward the system's limit on open files.
 
@@ -253,6 +255,7 @@ Unlike `encode`, `Indexer`, `disk.save` and the merges aren't proved never to pa
 - That a save to a name that can't be saved takes no records, and that a canceled one leaves no other file.
 - That a merge of sound archives succeeds, and gives a save's bytes, in a file and in memory. That's tried against a plain sort, and at twenty million strikes.
 - That a merge only replaces the archive that it read. That's tried with files, folders and links moved before each call that finds or reads a file.
+- That a merge which is called as advised, so that other tasks can run, leaves no stray file and only changes the target if it returns its counts. That's tried with cancels and deadlines at drawn instants.
 - That merges take turns, and that one which fails or is cut off leaves a whole archive. That's tried with simulated faults, with eight real programs at once, and with one that's killed.
 - Which failure a merge gives, the position that it names, and that it takes no records where the table above says so. That includes refusing a damaged target.
 - Which failure `find_nearest` gives for a wrong index or a file that's been cut short, and that it makes no second read when the first shows the answer.

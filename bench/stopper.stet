@@ -19,25 +19,22 @@ const batch_count = 4000
 fn main() -> u8 {
   options = cli.read<Options>("stopper") catch e { return cli.report(e) }
   start = Clock.monotonic()
-  check(() => merge_as_advised(options.strikes, forever))
+  check(() => merge_as_advised(options.strikes))
   whole = Clock.monotonic() - start
   for i in 0..options.merges {
     delay = whole * Random.below(1000) / 1000
     check(() => if i % 2 == 0 {
-      tasks.limit_waits(delay, () => merge_as_advised(options.strikes, delay))
+      tasks.limit_waits(delay, () => merge_as_advised(options.strikes))
     } else {
-      tasks.cancel_when(
-        () => merge_as_advised(options.strikes, delay),
-        () => { _ = tasks.sleep(delay) },
-      )
+      tasks.cancel_when(() => merge_as_advised(options.strikes), () => { _ = tasks.sleep(delay) })
     })
   }
 
   0
 }
 
-fn merge_as_advised(count: Size, limit: Duration) -> MergeCounts {
-  tasks.uncanceled(limit, () => cores.without_blocking(() => {
+fn merge_as_advised(count: Size) -> MergeCounts {
+  tasks.uncanceled(forever, () => cores.without_blocking(() => {
     disk.merge(grants.writable("."), "storm", 8, add => {
       for first in 0..count by batch_count {
         var batch = List<u8>()

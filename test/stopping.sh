@@ -5,6 +5,8 @@
 new_program stopper
 allow_files
 as_importer bench/stopper.stet > src/main.stet
+advice=$(readme_says 'tasks.uncanceled(')
+grep -qF "${advice%…*}" src/main.stet
 stet build
 mkdir archives
 cd archives
