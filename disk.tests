@@ -313,6 +313,21 @@ test "saves at the same time don't mix their records" {
   expect io.list_names(".") == ["storm"]
 }
 
+// Makes the hidden file of a save that's being written. Dropping it is the same as a kill.
+fn hidden_file(folder: io.Folder, name: Str) -> OpenFile {
+  :ok(file) = Disk.draft(folder.handle, name, :writable, none) else panic("it can be made")
+  expect Disk.write_at(file, 0, "part of an archive") is :done
+  file
+}
+
+test "the next save removes the hidden files of two that were killed together" {
+  here = io.Folder.open_to_edit(".")
+  _ = [hidden_file(here, "storm"), hidden_file(here, "storm")]
+  expect io.list_names(".").size == 2
+  save_small(squares(9))
+  expect io.list_names(".") == ["storm"]
+}
+
 test "a save that starts after its deadline takes no records, and leaves nothing behind" {
   io.save("storm", "old")
   var is_asked = false
