@@ -328,6 +328,41 @@ test "the next save removes the hidden files of two that were killed together" {
   expect io.list_names(".") == ["storm"]
 }
 
+type Fate = killed | given_up | still_writing
+
+test "whatever became of overlapping saves, the next one leaves just the files that are in use" (
+  fates: List<Fate>,
+  is_merge: Bool,
+) {
+  name = each("storm", ".a-3.b", "é".repeat(127) + "x")
+  (folder, path) = if each(true, false) {
+    (grants.writable("2027"), copy name)
+  } else {
+    (grants.writable("."), "2027/{name}")
+  }
+
+  io.make_folders("2027")
+  save(folder, path, 16, _ => {})
+  place = io.Folder.open_to_edit("2027")
+  var writing = List<OpenFile>()
+  for i, file in take List.filled_by(min(fates.size, 12), _ => hidden_file(place, name)) {
+    match fates[i] {
+      :killed => {}
+      :given_up => expect Disk.unlink(file) is :done
+      :still_writing => writing.push(file)
+    }
+  }
+
+  if is_merge {
+    _ = merge(folder, path, 16, _ => {})
+  } else {
+    save(folder, path, 16, _ => {})
+  }
+
+  expect io.list_names("2027").count(found => found.ends_with(".saving~")) == writing.size
+  for file in writing { expect Disk.publish(file, false, false) is :done }
+}
+
 test "a save that starts after its deadline takes no records, and leaves nothing behind" {
   io.save("storm", "old")
   var is_asked = false
