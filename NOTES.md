@@ -19,7 +19,7 @@ None.
 13. When I ask for the strike nearest to a moment, I get the one that comparing my moment with every strike would choose, with its exact offset: its time minus my moment. Halfway between two, the earlier wins, and of several at that time I get the one that a lookup of it finds. I get none only if the archive is empty, or the nearest is farther than my tolerance.
 14. An archive gives the same nearest strike in a file as in memory. Asking for it fails in the same ways as a lookup, and needs no more permissions.
 15. A merge never replaces an archive that it didn't read, within the limit that README.md gives. If its name comes to mean another file, or none, it either finishes in the archive that it read, or fails with `TargetChanged` and changes no archive.
-16. What I'm told about the files that a stopped save or merge leaves is true. README.md's advice for letting other tasks run leaves no stray file, and a merge that follows it has only merged if it returns its counts, or as rule 5 allows.
+16. What I'm told about the files that a stopped save or merge leaves is true. README.md's advice for letting other tasks run leaves no stray file, and a merge that follows it has only merged if it returns its counts, or as rule 5 allows. Clearing hidden files never removes one that's in use.
 
 ## Other rules
 - Of several strikes that share a moment, a lookup finds the one that was added first.
@@ -30,8 +30,8 @@ None.
 - If a file is cut short after it's opened, a read that reaches the missing part fails with `:truncated`, and other lookups still work.
 - A save replaces any regular file of that name, and refuses a symbolic link. A `Reader` that's already open keeps the old archive. A new file gets the permissions of the caller's `grants.writable`, which by default make it private.
 - A save whose name can't be saved, as when its folder is missing, fails before it takes any records.
-- A save that's canceled or runs out of time leaves no other file behind, unless it's inside a `cores.without_blocking` that's interrupted, which counts as a crash. A crash or a failing disk in its first instant may leave an empty `strikes-….scratch` file, which is safe to delete.
-- A crash while a save writes the archive may leave a hidden `.NAME.….saving~` file, up to the archive's size. The next save of that name removes it.
+- A save that's canceled or runs out of time leaves no other file behind, unless it's inside a `cores.without_blocking` that's interrupted, which counts as a crash.
+- A merge that's refused before it takes any records needn't remove a killed save's hidden file.
 - A merge fails before it takes any records if the target is missing, its name can't be saved, an archive is truncated or has a damaged index, the record sizes differ, the period ends before it starts, or another merge has the target. I can tell those apart.
 - A replaced period includes its first and its last moment. A delivered record outside it gets its batch rejected, or fails a merge of archives.
 - A rejection's position counts the records that the delivery has had accepted, and runs on from one delivered archive to the next. It's that of the first record at fault, and one that's both outside the period and out of order counts as outside.

@@ -58,6 +58,10 @@ Records that are out of order fail with `BadRecords`, and a truncated file or a 
 
 **Damage to the records themselves isn't checked for,** since they have no checksum. It can make a lookup fail, or give a wrong strike, or none, with no warning. So can overwriting a file in place while a `Reader` has it open, as `cp` does. Replacing it by a save, a merge or a rename is safe.
 
+**A save or a merge that's killed can leave files behind,** and so can one that's stopped by a panic, a power cut or a failing disk:
+- A hidden `.NAME.….saving~` file beside the archive, of up to its size. The next save or merge of that name removes it, if the disk has locks and that user may. **But if it was written while another save or merge of that name was under way, it may stay for good.** To clear those, call `file_changes.remove_temps(".")` from your own program, with the archive's folder, as a user who may remove them. That's safe at any time, since it spares each file that's in use, which deleting them by name wouldn't. The package can't do it for you, as a grant gives no way to ask which are in use.
+- An empty `strikes-….scratch` file at the top of the folder that you grant, if it was stopped in its first instant. If the granted folder is switched or renamed in that instant, that file stays even after a success, and may hold the records. Nothing removes these, and it's always safe to delete one.
+
 ## The nearest strike
 If your clock may be a little fast or slow, `find_nearest` gives the strike whose time is closest to your moment, before or after. It works on a `Reader` and on an `Archive`. This is examples/nearest.stet:
 
@@ -253,6 +257,7 @@ Unlike `encode`, `Indexer`, `disk.save` and the merges aren't proved never to pa
 - That a save of records in order succeeds on a working disk, and that its bytes reach the file. That's tried with many sizes of record, batch and piece.
 - That a save which fails or is cut off leaves a whole archive, either the old one or the new. That's tried with simulated crashes, power cuts, failing disks and saves at the same time.
 - That a save to a name that can't be saved takes no records, and that a canceled one leaves no other file.
+- That killed saves' hidden files are removed as "Using it" says, and none that's in use. That's tried with drawn mixes of the two, and with real programs that are killed.
 - That a merge of sound archives succeeds, and gives a save's bytes, in a file and in memory. That's tried against a plain sort, and at twenty million strikes.
 - That a merge only replaces the archive that it read. That's tried with files, folders and links moved before each call that finds or reads a file.
 - That a merge which is called as advised, so that other tasks can run, leaves no stray file and only changes the target if it returns its counts. That's tried with cancels and deadlines at drawn instants.

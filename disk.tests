@@ -1,4 +1,5 @@
 import crc
+import file_changes
 import file_details
 import sim
 import system { At, FakeDisk, FileAccess, OpenFile, OpenMode, Overwrite }
@@ -320,17 +321,18 @@ fn hidden_file(folder: io.Folder, name: Str) -> OpenFile {
   file
 }
 
-test "the next save removes the hidden files of two that were killed together" {
+test "of two saves that were killed together, one's hidden file needs README.md's way to clear it" {
   here = io.Folder.open_to_edit(".")
   _ = [hidden_file(here, "storm"), hidden_file(here, "storm")]
   expect io.list_names(".").size == 2
   save_small(squares(9))
+  expect file_changes.remove_temps(".") == 1
   expect io.list_names(".") == ["storm"]
 }
 
 type Fate = killed | given_up | still_writing
 
-test "whatever became of overlapping saves, the next one leaves just the files that are in use" (
+test "whatever became of overlapping saves, clearing leaves just the files that are in use" (
   fates: List<Fate>,
   is_merge: Bool,
 ) {
@@ -359,6 +361,9 @@ test "whatever became of overlapping saves, the next one leaves just the files t
     save(folder, path, 16, _ => {})
   }
 
+  // The first save had no other beside it as it began, so its file never needs clearing.
+  expect file_changes.remove_temps("2027")
+    <= fates.first_items(12).count(fate => fate is :killed) - Int(fates.first() == :killed)
   expect io.list_names("2027").count(found => found.ends_with(".saving~")) == writing.size
   for file in writing { expect Disk.publish(file, false, false) is :done }
 }

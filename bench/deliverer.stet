@@ -1,6 +1,8 @@
-// The programs of test/turns.sh, which share the archive "storm" in the current folder.
+// The programs of test/turns.sh and test/hidden_files.sh, which share the archive "storm" in the
+// current folder.
 
 import cli
+import file_changes
 import grants
 import io
 import strikes { CantMerge }
@@ -11,6 +13,8 @@ type Command =
   | create              // save the four strikes to start from
   | deliver(owner: u8)  // make 25 merges of one strike each, from five tasks
   | stall               // deliver a strike, say so, and wait to be killed
+  | hold(mark: Text)    // begin to write the archive again, make that file, and wait till it's gone
+  | clear               // remove the hidden files of killed saves
   | list                // print each strike's moment and owner
 
 Command is cli.Cli
@@ -31,6 +35,14 @@ fn main() -> u8 {
         panic("it wasn't killed")
       })
     }
+    :hold(mark) => grants.writable(".").save_with("storm", add => {
+      add(io.read("storm"))
+      io.save("./{mark}", "")
+      for _ in 0..600 {
+        if io.exists("./{mark}") { _ = tasks.sleep(100ms) }
+      }
+    })
+    :clear => { _ = file_changes.remove_temps(".") }
     :list => {
       archive = disk.Reader.open(io.open("storm"))
       for each_one in archive.records(0, archive.index.record_count()).chunks(12) {
