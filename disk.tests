@@ -529,6 +529,38 @@ test "replacing a period twice is the same as once, and an archive has to be ins
   expect target_is("100a 250p 899q 900d")
 }
 
+fn archive_from(first: Int, last: Int) -> List<u8> {
+  strikes.encode(records_for(List.filled_by(last - first + 1, i => first + i), 8), 8)
+}
+
+test "the first record outside the period is named, however large the archives are" {
+  (spans, last, position) = each(
+    ([(0, 39_999), (40_000, 40_009)], 34_999, 35_000),
+    ([(0, 39_999), (40_000, 40_009)], 40_004, 40_005),
+    ([(40_000, 40_009), (0, 39_999)], 34_999, 0),
+    ([(0, 99_999), (-5, -5)], 99_998, 99_999),
+  )
+
+  (days, period) = (spans.map(((from, to)) => archive_from(from, to)), Period { first: 0, last })
+  target = strikes.encode(records_for([100, 250, 250, 900], 8), 8)
+  io.save("storm", target)
+  readers = List.filled_by(2, i => reader_of("day{i}", days[i]))
+  expect merge_archives(
+    grants.writable("."),
+    "storm",
+    readers,
+    period,
+  ) fails BadRecords.outside_period(found) and found == position
+  expect io.read("storm") == target
+
+  archives = days.map(day => strikes.Archive.open(day))
+  expect strikes.merge_archives(
+    strikes.Archive.open(target),
+    archives,
+    period,
+  ) fails BadRecords.outside_period(found) and found == position
+}
+
 test "an empty delivery removes a period, even at the ends of time" {
   (earliest, latest) = (Int.min_value(), Int.max_value())
   set_target("{earliest}a 0b {latest}c")
