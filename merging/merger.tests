@@ -1,4 +1,4 @@
-import ./plain { Plan, records }
+import ./plain { FewMoments, Plan, records }
 
 fn part_of(sources: [List<u8>], part: Part, size: RecordSize) -> List<u8> {
   source = if part.delivered is some(place) { place + 1 } else { 0 }
@@ -60,4 +60,27 @@ test "a position runs on from one delivered archive to the next" {
     Period { first: 4, last: 6 },
     each(12, 999),
   ) fails BadRecords.outside_period(3)
+}
+
+test "a record that's named as outside the period is the first such, whatever else is wrong" (
+  delivery: List<List<FewMoments>>,
+  ends: (FewMoments, FewMoments),
+  piece_count: u8,
+  is_sorted: Bool,
+) {
+  period = Period { first: min(ends.0, ends.1), last: max(ends.0, ends.1) }
+  days = delivery.map(times => if is_sorted { times.sorted() } else { copy times })
+  first = days.flatten().find_where(time => time < period.first or period.last < time)
+  texts = ["0a"] + days.map(times => times.map(time => "{time}b").join(" "))
+  _ = merge_all(texts.map(text => text[..]), period, 12 * (Int(piece_count) % 4 + 1)) catch e {
+    match e {
+      BadRecords.outside_period(position) => expect position == first
+      Damaged.unsorted_delivery(place) => expect not days[place].is_sorted()
+      else => expect false
+    }
+
+    return
+  }
+
+  expect first is none
 }
