@@ -20,6 +20,7 @@ None.
 14. An archive gives the same nearest strike in a file as in memory. Asking for it fails in the same ways as a lookup, and needs no more permissions.
 15. A merge never replaces an archive that it didn't read, within the limit that README.md gives. If its name comes to mean another file, or none, it either finishes in the archive that it read, or fails with `TargetChanged` and changes no archive.
 16. What I'm told about the files that a stopped save or merge leaves is true. README.md's advice for letting other tasks run leaves no stray file, and a merge that follows it has only merged if it returns its counts, or as rule 5 allows. Clearing hidden files never removes one that's in use.
+17. A record that's named as outside the period is the first such in my delivery, counting through its archives as listed, whatever their sizes. If stored records are also out of order, I may be told of that instead.
 
 ## Other rules
 - Of several strikes that share a moment, a lookup finds the one that was added first.

@@ -141,7 +141,7 @@ The target becomes just what a save of the merged records would give, with its o
 | `CantMerge` | It's `:missing_target`, `:different_record_sizes`, `:backward_period` or `:busy` | No |
 | `io.Error` | The name can't be saved | No |
 | `Damaged` | The target is truncated or its index is damaged. `Reader.open` says so of a delivered archive | No |
-| `BadRecords` | A batch has a `:partial_record`, or a record that's `:out_of_order` or `:outside_period`. It has added nothing, so you may catch that and carry on. In a delivered archive, `:outside_period` fails the merge. Positions count within the delivery | Yes |
+| `BadRecords` | A batch has a `:partial_record`, or a record that's `:out_of_order` or `:outside_period`. It has added nothing, so you may catch that and carry on. In a delivered archive, `:outside_period` fails the merge, and names the first such record, counting through the archives as listed. Positions count within the delivery | Yes |
 | `Damaged` | Stored records that would be kept are out of order: `:unsorted_target`, or `:unsorted_delivery` with the archive's place in your list | Maybe |
 | `TargetChanged` | The name has come to mean another file, or none, or the target has been written. No archive has changed, so it's safe to deliver again | Maybe |
 | `io.Error` | The disk fails, or the task is canceled | Maybe |

@@ -270,7 +270,30 @@ fn Merger.read_on<E>(edit self, source: Size, read: fn(Part) -> List<u8> fails E
   } else {
     place = source - 1
     batch = fetch(Part { delivered: place, first, end }, read)
-    @deliver(source, batch) catch BadRecords.out_of_order(_) {
+    @deliver(source, batch) catch problem {
+      if problem is :out_of_order(_) { fail Damaged.unsorted_delivery(place) }
+
+      // Archives are read side by side, so one that's listed earlier may have a fault to come.
+      for earlier in 0..place { @check_unread(earlier, read) }
+      fail problem
+    }
+  }
+}
+
+// Fails at the first record outside the period that's still to be taken from a delivered archive.
+fn Merger.check_unread<E>(self, place: Size, read: fn(Part) -> List<u8> fails E)
+    fails E | BadRecords | Damaged {
+  (progress, count) = (@progress[place + 1], @stored[place + 1].record_count)
+  period = @replacing else all_time
+  for first in progress.taken..count by @records_in_read() {
+    batch =
+      fetch(Part { delivered: place, first, end: min(first + @records_in_read(), count) }, read)
+    period.check(
+      batch,
+      @lanes.record_size,
+      Int.min_value(),
+      progress.start + first,
+    ) catch :out_of_order(_) {
       fail Damaged.unsorted_delivery(place)
     }
   }
