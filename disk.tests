@@ -990,6 +990,11 @@ Watched is Disk {
     Disk.open(at, mode, access)
   }
 
+  fn open_to_change(self, at: At) -> Disk.open_to_change {
+    Meddling.step()
+    Disk.open_to_change(at)
+  }
+
   fn draft(self, folder: OpenFile, name: [u8], how: Overwrite, mode: Int?) -> Disk.draft {
     Meddling.step()
     Disk.draft(folder, name, how, mode)
@@ -1001,7 +1006,6 @@ Watched is Disk {
   }
 
   forward open_like,
-    open_to_change,
     open_above,
     save_target,
     draft_in_turn,
