@@ -1,3 +1,4 @@
+import cores
 import crc
 import file_changes
 import file_details
@@ -1225,4 +1226,103 @@ test "a file whose index was made for other records gives no nearest strike" {
   builder.add(records_for(List.filled_by(100, i => 1000 + i), 16))
   reader = open_bytes(builder.finish() + squares(100))
   expect reader.find_nearest(each(500, 1500)) fails Damaged.wrong_index
+}
+
+test "a target that's delivered to itself has its strikes added again, in a file and in memory" {
+  doubled = "100a 100a 250b 250c 250b 250c 900d 900d"
+  set_target()
+  itself = [Reader.open(io.open("storm"))]
+  expect merge_archives(grants.writable("."), "storm", itself) == counted(4, 0, 4)
+  expect target_is(doubled)
+
+  bytes = archive_of(old_strikes)
+  expect strikes.merge_archives(strikes.Archive.open(bytes), [strikes.Archive.open(bytes)])
+    == strikes.Merged { bytes: archive_of(doubled), counts: counted(4, 0, 4) }
+}
+
+test "a delivered archive is what its reader opened, even if its name has been saved again" {
+  set_target()
+  folder = grants.writable(".")
+  save(folder, "day", 12, add => add(records("300e")))
+  days = [Reader.open(io.open("day"))]
+  save(folder, "day", 12, add => add(records("400f")))
+  expect merge_archives(folder, "storm", days) == counted(4, 0, 1)
+  expect target_is("100a 250b 250c 300e 900d")
+}
+
+test "a delivered archive that's cut short after it was opened fails the merge, and leaves nothing" {
+  set_target()
+  folder = grants.writable(".")
+  save(folder, "day", 12, add => add(records("300e 400f")))
+  days = [Reader.open(io.open("day"))]
+  io.open_to_write("day").resize(io.read("day").size - 1)
+  expect merge_archives(folder, "storm", days) fails Damaged.truncated
+  expect target_is(old_strikes)
+  expect io.list_names(".") == [".storm.lock", "day", "storm"]
+}
+
+test "replacing a period mends the records that are out of order in it, in a file and in memory" {
+  var bytes = archive_of(old_strikes)
+  bytes.store_le64(bytes.size - 3 * 12, 260)
+  io.save("storm", bytes)
+  expect deliver("255e") fails Damaged.unsorted_target
+  expect io.read("storm") == bytes
+
+  (period, mended) = (Period { first: 250, last: 260 }, "100a 255e 900d")
+  expect deliver("255e", period) == counted(2, 2, 1)
+  save(grants.writable("."), "saved", 12, add => add(records(mended)))
+  expect target_is(mended) and io.read("storm") == io.read("saved")
+  expect strikes.merge(strikes.Archive.open(bytes), 12, period, add => add(records("255e")))
+    == strikes.Merged { bytes: archive_of(mended), counts: counted(2, 2, 1) }
+}
+
+test "a target of an unknown version, or with a byte after its records, is refused and left alone" {
+  whole = archive_of(old_strikes)
+  var newer = copy whole
+  newer[7] = 2
+  (bytes, problem) =
+    each((newer, Damaged.unknown_version(2)), (whole + [0], Damaged.trailing_bytes))
+
+  io.save("storm", bytes)
+  expect merge_unasked("storm") fails Damaged(found) and found == problem
+  expect io.read("storm") == bytes
+}
+
+test "a merge that lets other tasks run gives back the caller's own failure, and can be repeated" {
+  set_target()
+  expect tasks.uncanceled(forever, () => cores.without_blocking(() => {
+    merge(grants.writable("."), "storm", 12, add => {
+      add(records("500e"))
+      fail SensorLost {}
+    })
+  })) fails SensorLost {}
+
+  expect target_is(old_strikes) and io.list_names(".") == [".storm.lock", "storm"]
+  counts = tasks.uncanceled(forever, () => cores.without_blocking(() => deliver("500e")))
+  expect counts == counted(4, 0, 1) and target_is("100a 250b 250c 500e 900d")
+}
+
+test "a merge whose lock file is deleted doesn't undo the merge that then takes a turn" {
+  set_target()
+  expect merge_500(grants.writable("."), "storm", () => {
+    io.remove(".storm.lock")
+    expect deliver("600f") == counted(4, 0, 1)
+  }) fails TargetChanged {}
+
+  expect target_is("100a 250b 250c 600f 900d")
+}
+
+test "two targets share their turns if their names start with the same 249 bytes, but not 248" {
+  (shared_bytes, is_busy) = each((249, true), (248, false))
+  (first, second) = ("x".repeat(shared_bytes) + "a", "x".repeat(shared_bytes) + "b")
+  folder = grants.writable(".")
+  for name in [first, second] { save(folder, name, 12, add => add(records(old_strikes))) }
+  expect merge_500(folder, first, () => if is_busy {
+    expect merge_unasked(second) fails CantMerge.busy
+  } else {
+    expect merge_500(folder, second, () => {}) == counted(4, 0, 1)
+  }) == counted(4, 0, 1)
+
+  merged = "100a 250b 250c 500e 900d"
+  expect holds(first, merged) and holds(second, if is_busy { old_strikes } else { merged })
 }
