@@ -6,11 +6,12 @@ import sim
 import system { At, FakeDisk, FileAccess, OpenFile, OpenMode, Overwrite }
 import tasks
 
-import ./index/nearest { expect_four_strikes, expect_plain_answers, strike_at }
-import ./index/timelines {
-  Burst, SmallRecord, Timeline, binary_search, moments_around, records_for,
-}
+import ./index/timelines { Burst, SmallRecord, Timeline, records_for }
 import ./merging/plain { Plan, records }
+import ./testing/answers {
+  expect_binary_search, expect_four_strikes, expect_plain_nearest, strike_at,
+}
+import ./testing/samples { archive_of, counted, old_strikes }
 
 with Fs, Disk, FileInfo, FileControl = FakeDisk.new()
 
@@ -26,15 +27,7 @@ test "a lookup in a file agrees with a full binary search" (timeline: Timeline, 
   all = records_for(times, 10)
   reader = open_bytes(strikes.encode(all, 10, max_error))
   expect reader.records(0, times.size) == all
-  for moment in moments_around(times) {
-    position = binary_search(times, moment)
-    if position == times.size {
-      expect reader.find(moment) is none
-    } else {
-      record = all[position * 10..(position + 1) * 10]
-      expect reader.find(moment) == Strike { position, time: times[position], record }
-    }
-  }
+  expect_binary_search(times, all, 10, moment => reader.find(moment))
 }
 
 test "opening a file reads its header and its index, and none of its records" {
@@ -464,13 +457,6 @@ test "a save takes records only if its name can be saved, and then writes just t
   }
 }
 
-// The tests of merging write a record as "250b", and most of them start from these.
-const old_strikes = "100a 250b 250c 900d"
-
-fn archive_of(text: Str, max_error: u32 = 32) -> List<u8> {
-  strikes.encode(records(text), 12, max_error)
-}
-
 fn set_target(text: Str = old_strikes) { io.save("storm", archive_of(text)) }
 
 fn target_is(text: Str) -> Bool { io.read("storm") == archive_of(text) }
@@ -482,10 +468,6 @@ fn reader_of(name: Str, bytes: [u8]) -> Reader {
 
 fn deliver(text: Str, replacing: Period? = none) -> MergeCounts {
   merge(grants.writable("."), "storm", 12, replacing, add => add(records(text)))
-}
-
-fn counted(kept: Size, dropped: Size, added: Size) -> MergeCounts {
-  MergeCounts { kept, dropped, added }
 }
 
 test "late strikes fall among the target's, and a reader that's open keeps the old archive" {
@@ -1177,7 +1159,7 @@ test "the nearest strike in a file is the one that comparing with every strike c
 ) {
   (times, all) = (timeline.times(), timeline.noisy_records(size))
   reader = open_bytes(strikes.encode(all, size, max_error))
-  expect_plain_answers(times, all, size, (moment, limit) => reader.find_nearest(moment, limit))
+  expect_plain_nearest(times, all, size, (moment, limit) => reader.find_nearest(moment, limit))
 }
 
 // A strike at each moment from 0 to 99, with five thousand more at 1000 and then one at 2000.

@@ -1,8 +1,11 @@
-import ./index/nearest { expect_four_strikes, expect_plain_answers, strike_at }
 import ./index/timelines {
   SmallRecord, Timeline, binary_search, moments_around, plain_nearest, records_for,
 }
 import ./merging/plain { Plan, records }
+import ./testing/answers {
+  expect_binary_search, expect_four_strikes, expect_plain_nearest, strike_at,
+}
+import ./testing/samples { archive_of, counted, old_strikes }
 
 fn position_of(archive: Archive, moment: Int) -> Int? { archive.find(moment)?.position }
 
@@ -31,15 +34,7 @@ test "a lookup agrees with a full binary search" (
   bytes = encode(all, size, max_error)
   archive = Archive.open(bytes)
   expect archive.records(0, times.size) == all
-  for moment in moments_around(times) {
-    position = binary_search(times, moment)
-    if position == times.size {
-      expect archive.find(moment) is none
-    } else {
-      record = all[position * size..(position + 1) * size]
-      expect archive.find(moment) == Strike { position, time: times[position], record }
-    }
-  }
+  expect_binary_search(times, all, size, moment => archive.find(moment))
 }
 
 test "an archive that's cut short anywhere is refused" {
@@ -74,13 +69,9 @@ test "an index for other records never gives a wrong strike" (real: Timeline, ot
   }
 }
 
-fn archive_of(text: Str, max_error: u32 = 32) -> List<u8> { encode(records(text), 12, max_error) }
-
 fn merged(text: Str, kept: Size, dropped: Size, added: Size) -> Merged {
-  Merged { bytes: archive_of(text), counts: MergeCounts { kept, dropped, added } }
+  Merged { bytes: archive_of(text), counts: counted(kept, dropped, added) }
 }
-
-const old_strikes = "100a 250b 250c 900d"
 
 test "archives that overlap, and have other errors, merge in the order listed" {
   bytes = archive_of(old_strikes)
@@ -123,7 +114,7 @@ test "a merge in memory gives the archive of a plain merge, with the target's er
   plain = plan.expected()
   expected = Merged {
     bytes: encode(plain.records, size, plan.max_error),
-    counts: MergeCounts { kept: plain.kept, dropped: plain.dropped, added: plain.added },
+    counts: counted(plain.kept, plain.dropped, plain.added),
   }
 
   target = Archive.open(bytes)
@@ -172,7 +163,7 @@ test "the nearest strike is the one that comparing with every strike chooses" (
   (times, all) = (timeline.times(), timeline.noisy_records(size))
   bytes = encode(all, size, max_error)
   archive = Archive.open(bytes)
-  expect_plain_answers(times, all, size, (moment, limit) => archive.find_nearest(moment, limit))
+  expect_plain_nearest(times, all, size, (moment, limit) => archive.find_nearest(moment, limit))
 }
 
 test "an index for other records never gives a wrong nearest strike" (

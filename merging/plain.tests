@@ -47,7 +47,7 @@ expect in_time_order(records("2a 1b 2c -1d 1e")) == records("-1d 1b 1e 2a 2c")
 
 pub data PlainMerge { records: List<u8>, kept: Int, dropped: Int, added: Int }
 
-// A merge as the ticket words it. `period` is its first and last moment, and `delivered` is each of
+// A merge as README.md words it. `period` is its first and last moment, and `delivered` is each of
 // the delivery's archives or batches in turn.
 pub fn plain_merge(target: [u8], delivered: [u8], period: (Int, Int)?, size: Int) -> PlainMerge {
   var kept = List<u8>()

@@ -1,9 +1,28 @@
-// Checks that archives in memory and in files both have to pass.
+// The answers that lookups have to give, whether an archive is in memory or in a file.
 
 import io
 
+import /index/timelines { binary_search, moments_around, plain_nearest }
 import /merging/plain { records }
-import ./timelines { moments_around, plain_nearest }
+import /strikes { Damaged, Nearest, Strike }
+
+// `find` has to ask an archive of `all`, whose records are at `times`.
+pub fn expect_binary_search(
+  times: [Int],
+  all: [u8],
+  size: Size,
+  find: fn(Int) -> Strike? fails Damaged | io.Error,
+) fails Damaged | io.Error {
+  for moment in moments_around(times) {
+    position = binary_search(times, moment)
+    if position == times.size {
+      expect find(moment) is none
+    } else {
+      record = all[position * size..(position + 1) * size]
+      expect find(moment) == Strike { position, time: times[position], record }
+    }
+  }
+}
 
 // The answer with a record that's written as "250b".
 pub fn strike_at(position: Size, text: Str, offset: i128) -> Nearest {
@@ -37,7 +56,7 @@ pub fn expect_four_strikes(find: fn(Int, u64?) -> Nearest? fails Damaged | io.Er
 }
 
 // `find` has to ask an archive of `all`, whose records are at `times`.
-pub fn expect_plain_answers(
+pub fn expect_plain_nearest(
   times: [Int],
   all: [u8],
   size: Size,
