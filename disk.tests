@@ -15,9 +15,9 @@ import ./testing/samples { archive_of, counted, old_strikes }
 
 with Fs, Disk, FileInfo, FileControl = FakeDisk.new()
 
-fn open_bytes(bytes: [u8]) -> Reader {
-  io.save("storm", bytes)
-  Reader.open(io.open("storm"))
+fn open_bytes(bytes: [u8], path: Path = "storm") -> Reader {
+  io.save(path, bytes)
+  Reader.open(io.open(path))
 }
 
 fn squares(count: Size) -> List<u8> { records_for(List.filled_by(count, i => i * i), 16) }
@@ -157,32 +157,41 @@ test "a sound index opens, wherever its last part ends" {
   expect open_bytes(with_segments(count)).index.segment_count() == count
 }
 
-fn save_all(all: [u8], batch_size: Size) {
-  save(grants.writable("."), "storm", 16, add => for batch in all.chunks(batch_size) { add(batch) })
+// Saves "storm". Small pieces reach the scratch file with few records, which keeps a simulation's
+// runs short. With a `pause` after each batch, the records come as they would from a sensor.
+fn save_batches(
+  all: [u8],
+  record_size: RecordSize = 16,
+  max_error: u32 = default_max_error,
+  batch_count: Size = 2,
+  piece_size: PieceSize = 40,
+  pause: Duration? = none,
+) {
+  save_in_pieces(grants.writable("."), "storm", record_size, max_error, piece_size, add => {
+    for batch in all.chunks(batch_count * record_size) {
+      add(batch)
+      if pause is some(time) { _ = tasks.sleep(time) }
+    }
+  })
 }
 
 test "a saved file is the archive that encode makes, and nothing else is left" {
   // The largest is several pieces.
   all = squares(each(0, 1, 150_000))
-  save_all(all, each(16 * 1000, 1 << 24))
+  batch_size = each(16 * 1000, 1 << 24)
+  save(grants.writable("."), "storm", 16, add => for batch in all.chunks(batch_size) { add(batch) })
   expect io.read("storm") == strikes.encode(all, 16)
   expect io.list_names(".") == ["storm"]
 }
 
 test "the pieces may end anywhere in the index or the records" {
   all = squares(20)
-  save_in_pieces(grants.writable("."), "storm", 16, 1, each(1, 7, 16, 40, 100, 300, 999), add => {
-    for batch in all.chunks(48) { add(batch) }
-  })
-
+  save_batches(all, max_error: 1, batch_count: 3, piece_size: each(1, 7, 16, 40, 100, 300, 999))
   expect io.read("storm") == strikes.encode(all, 16, 1)
 }
 
 fn expect_exact_save(all: [u8], size: RecordSize, batch_count: Size, piece_size: PieceSize) {
-  save_in_pieces(grants.writable("."), "storm", size, 2, piece_size, add => {
-    for batch in all.chunks(batch_count * size) { add(batch) }
-  })
-
+  save_batches(all, size, 2, batch_count, piece_size)
   saved = io.read("storm")
   expect saved.ends_with(all)
   expect saved == strikes.encode(all, size, 2)
@@ -230,13 +239,14 @@ test "a save holds less than a piece and a batch of its records in memory" {
 test "a scratch file that can't all be read back leaves the old file as it was" {
   io.save("storm", "old")
   Disk.read_at.answer_next(:ok(0))
-  expect save_small(squares(9)) fails io.Error { reason: :changed, .. }
+  expect save_batches(squares(9)) fails io.Error { reason: :changed, .. }
   expect io.read_text("storm") == "old" and io.list_names(".") == ["storm"]
 }
 
 test "records that are out of order leave the old file as it was" {
   io.save("storm", "old")
-  expect save_all(squares(10) + squares(1), 32) fails BadRecords.out_of_order(10)
+  all = squares(10) + squares(1)
+  expect save_batches(all, piece_size: default_piece_size) fails BadRecords.out_of_order(10)
   expect io.read_text("storm") == "old" and io.list_names(".") == ["storm"]
 }
 
@@ -267,18 +277,11 @@ test "a caller can carry on after a rejected batch or a failed write" {
   expect io.read("storm") == strikes.encode(all, 16)
 }
 
-// Small pieces reach the scratch file with few records, which keeps a simulation's runs short.
-fn save_small(all: [u8]) {
-  save_in_pieces(grants.writable("."), "storm", 16, default_max_error, 40, add => {
-    for batch in all.chunks(32) { add(batch) }
-  })
-}
-
 test "whatever fails, the file is the old archive or the new one" {
   (before, after) = (squares(3), squares(9))
-  save_all(before, 16)
+  save_batches(before)
   is_saved = simulate(() => sim.with_crashes(() => {
-    save_small(after) catch _ { return false }
+    save_batches(after) catch _ { return false }
     true
   }))
 
@@ -289,10 +292,10 @@ test "whatever fails, the file is the old archive or the new one" {
 }
 
 test "lookups at the same time as a save keep to the archive that was opened" {
-  save_small(squares(9))
+  save_batches(squares(9))
   reader = Reader.open(io.open("storm"))
   found = simulate(only: [], () => tasks.map_index(3, i => {
-    if i == 1 { save_small(squares(2)) } else { _ = tasks.sleep(1ms * i) }
+    if i == 1 { save_batches(squares(2)) } else { _ = tasks.sleep(1ms * i) }
     reader.find(20 * i)?.time else -1
   }))
 
@@ -301,7 +304,7 @@ test "lookups at the same time as a save keep to the archive that was opened" {
 
 test "saves at the same time don't mix their records" {
   versions = [1, 2].map(gap => records_for(List.filled_by(9, i => i * gap), 16))
-  simulate(only: [], () => { _ = tasks.map(versions, all => save_small(all)) })
+  simulate(only: [], () => { _ = tasks.map(versions, all => save_batches(all)) })
 
   found = io.read("storm")
   expect versions.any(all => found == strikes.encode(all, 16))
@@ -319,7 +322,7 @@ test "of two saves that were killed together, one's hidden file needs README.md'
   here = io.Folder.open_to_edit(".")
   _ = [hidden_file(here, "storm"), hidden_file(here, "storm")]
   expect io.list_names(".").size == 2
-  save_small(squares(9))
+  save_batches(squares(9))
   expect file_changes.remove_temps(".") == 1
   expect io.list_names(".") == ["storm"]
 }
@@ -375,25 +378,17 @@ test "a save that starts after its deadline takes no records, and leaves nothing
   expect io.list_names(".") == ["storm"]
 }
 
-// The records come slowly, as they would from a sensor.
-fn save_slowly(all: [u8]) {
-  _ = tasks.sleep(1ms)
-  save_in_pieces(grants.writable("."), "storm", 16, default_max_error, 40, add => {
-    for batch in all.chunks(48) {
-      add(batch)
-      _ = tasks.sleep(1ms)
-    }
-  })
-}
-
 test "whenever its task is canceled or runs out of time, a save leaves only a whole archive" {
   (before, after) = (squares(3), squares(9))
-  save_all(before, 16)
+  save_batches(before)
   deadline = 1ms * each(0..6)
 
   // A disk that fails or stalls may refuse the removal itself, and then the file has to stay.
   is_saved = simulate(only: [:cancel], () => {
-    tasks.isolated(() => tasks.limit_waits(deadline, () => save_slowly(after))) catch _ {
+    tasks.isolated(() => tasks.limit_waits(deadline, () => {
+      _ = tasks.sleep(1ms)
+      save_batches(after, batch_count: 3, pause: 1ms)
+    })) catch _ {
       return false
     }
 
@@ -459,12 +454,7 @@ test "a save takes records only if its name can be saved, and then writes just t
 
 fn set_target(text: Str = old_strikes) { io.save("storm", archive_of(text)) }
 
-fn target_is(text: Str) -> Bool { io.read("storm") == archive_of(text) }
-
-fn reader_of(name: Str, bytes: [u8]) -> Reader {
-  io.save("./{name}", bytes)
-  Reader.open(io.open("./{name}"))
-}
+fn holds(name: Str, text: Str) -> Bool { Fs.files.get(name) == archive_of(text) }
 
 fn deliver(text: Str, replacing: Period? = none) -> MergeCounts {
   merge(grants.writable("."), "storm", 12, replacing, add => add(records(text)))
@@ -474,7 +464,7 @@ test "late strikes fall among the target's, and a reader that's open keeps the o
   set_target()
   earlier = Reader.open(io.open("storm"))
   expect deliver("50e 250f 900g 1000h") == counted(4, 0, 4)
-  expect target_is("50e 100a 250b 250c 250f 900d 900g 1000h")
+  expect holds("storm", "50e 100a 250b 250c 250f 900d 900g 1000h")
 
   later = Reader.open(io.open("storm"))
   expect later.find(250) == Strike { position: 2, time: 250, record: records("250b") }
@@ -485,12 +475,12 @@ test "late strikes fall among the target's, and a reader that's open keeps the o
 test "delivered archives merge in the order listed, and are left unchanged" {
   set_target()
   expect merge_archives(grants.writable("."), "storm", []) == counted(4, 0, 0)
-  expect target_is(old_strikes)
+  expect holds("storm", old_strikes)
 
   days = [archive_of("250x 900y", 0), archive_of(""), archive_of("100z 250b", 500)]
-  readers = List.filled_by(3, i => reader_of("day{i}", days[i]))
+  readers = List.filled_by(3, i => open_bytes(days[i], "./day{i}"))
   expect merge_archives(grants.writable("."), "storm", readers) == counted(4, 0, 4)
-  expect target_is("100a 100z 250b 250c 250x 250b 900d 900y")
+  expect holds("storm", "100a 100z 250b 250c 250x 250b 900d 900y")
   for i, day in days { expect io.read("./day{i}") == day }
 }
 
@@ -499,17 +489,17 @@ test "replacing a period twice is the same as once, and an archive has to be ins
   period = Period { first: 250, last: 899 }
   for _ in 0..2 {
     expect deliver("250p 899q", period) == counted(2, 2, 2)
-    expect target_is("100a 250p 899q 900d")
+    expect holds("storm", "100a 250p 899q 900d")
   }
 
-  day = reader_of("day", archive_of("250p 900q"))
+  day = open_bytes(archive_of("250p 900q"), "day")
   expect merge_archives(
     grants.writable("."),
     "storm",
     [day],
     period,
   ) fails BadRecords.outside_period(1)
-  expect target_is("100a 250p 899q 900d")
+  expect holds("storm", "100a 250p 899q 900d")
 }
 
 fn archive_from(first: Int, last: Int) -> List<u8> {
@@ -527,7 +517,7 @@ test "the first record outside the period is named, however large the archives a
   (days, period) = (spans.map(((from, to)) => archive_from(from, to)), Period { first: 0, last })
   target = strikes.encode(records_for([100, 250, 250, 900], 8), 8)
   io.save("storm", target)
-  readers = List.filled_by(2, i => reader_of("day{i}", days[i]))
+  readers = List.filled_by(2, i => open_bytes(days[i], "./day{i}"))
   expect merge_archives(
     grants.writable("."),
     "storm",
@@ -548,9 +538,9 @@ test "an empty delivery removes a period, even at the ends of time" {
   (earliest, latest) = (Int.min_value(), Int.max_value())
   set_target("{earliest}a 0b {latest}c")
   expect deliver("", Period { first: 0, last: latest }) == counted(1, 2, 0)
-  expect target_is("{earliest}a")
+  expect holds("storm", "{earliest}a")
   expect deliver("", Period { first: earliest, last: earliest }) == counted(0, 1, 0)
-  expect target_is("")
+  expect holds("storm", "")
   expect Reader.open(io.open("storm")).find(each(earliest, 0, latest)) is none
 }
 
@@ -562,7 +552,7 @@ test "a merge can carry on after rejected batches, or else end and change nothin
     add(records(each("400f 350g", "450h 501i")))
   }) fails BadRecords(_)
 
-  expect target_is(old_strikes)
+  expect holds("storm", old_strikes)
   counts = merge(grants.writable("."), "storm", 12, period, add => {
     add(records("300e"))
     expect add(records("400f 350g")) fails BadRecords.out_of_order(2)
@@ -571,7 +561,7 @@ test "a merge can carry on after rejected batches, or else end and change nothin
     add(records("310j"))
   })
 
-  expect counts == counted(2, 2, 2) and target_is("100a 300e 310j 900d")
+  expect counts == counted(2, 2, 2) and holds("storm", "100a 300e 310j 900d")
 }
 
 fn merge_unasked(name: Str, record_size: RecordSize = 12, replacing: Period? = none) {
@@ -602,12 +592,12 @@ test "a merge that can't begin says why, takes no records, and changes nothing" 
     last: 250,
   }) fails CantMerge.backward_period
 
-  days = [reader_of("narrow", archive_of("5e")), reader_of("wide", strikes.encode([], 16))]
+  days = [open_bytes(archive_of("5e"), "narrow"), open_bytes(strikes.encode([], 16), "wide")]
   expect merge_archives(grants.writable("."), "storm", days) fails CantMerge.different_record_sizes(
     12,
     16,
   )
-  expect target_is(old_strikes)
+  expect holds("storm", old_strikes)
 }
 
 test "a merge into a name that can't be saved fails as a save does, and takes no records" {
@@ -648,9 +638,9 @@ test "stored records that are out of order fail a merge as damage, even if it ca
 
   set_target()
   expect merge_archives(grants.writable("."), "storm", [
-    reader_of("day", bytes),
+    open_bytes(bytes, "day"),
   ]) fails Damaged.unsorted_delivery(0)
-  expect target_is(old_strikes)
+  expect holds("storm", old_strikes)
 }
 
 test "a merge in a file gives the archive of a plain merge, with the target's error" (
@@ -661,7 +651,7 @@ test "a merge in a file gives the archive of a plain merge, with the target's er
   (size, expected) = (plan.record_size, plan.expected())
   io.save("storm", strikes.encode(plan.target_records(), size, plan.max_error))
   days = if is_in_batches { [] } else { plan.archives_records() }
-  readers = List.filled_by(days.size, i => reader_of("day{i}", strikes.encode(days[i], size, 1)))
+  readers = List.filled_by(days.size, i => open_bytes(strikes.encode(days[i], size, 1), "./day{i}"))
   batches = if is_in_batches { plan.batch_records() } else { [] }
   period = plan.period().map(((first, last)) => Period { first, last })
   counts = merge_in_pieces(
@@ -728,7 +718,7 @@ test "merges at the same time act as if they ran one after another" {
   counts = simulate(only: [], () => tasks.map(texts, text => deliver_in_turn(text)))
 
   expect counts.map(each_one => each_one?.kept else -1).sorted() == [4, 6, 8]
-  expect target_is("50e 60g 70i 100a 250b 250c 300f 310h 320j 900d")
+  expect holds("storm", "50e 60g 70i 100a 250b 250c 300f 310h 320j 900d")
 }
 
 test "whatever fails, no merge loses the strikes of another that succeeded" {
@@ -739,10 +729,10 @@ test "whatever fails, no merge loses the strikes of another that succeeded" {
   }))
 
   Disk.restart(Sim.below(9))
-  expect target_is("50e 60g 100a 300f 310h")
-    or (target_is("50e 100a 300f") and not are_merged[1])
-    or (target_is("60g 100a 310h") and not are_merged[0])
-    or (target_is("100a") and not are_merged.has(true))
+  expect holds("storm", "50e 60g 100a 300f 310h")
+    or (holds("storm", "50e 100a 300f") and not are_merged[1])
+    or (holds("storm", "60g 100a 310h") and not are_merged[0])
+    or (holds("storm", "100a") and not are_merged.has(true))
 }
 
 test "whatever fails, a merge leaves the old archive or the new one, and the next one works" {
@@ -759,7 +749,8 @@ test "whatever fails, a merge leaves the old archive or the new one, and the nex
   }))
 
   Disk.restart(Sim.below(9))
-  expect target_is("100a 300e 310f 320g 900d") or (not is_merged and target_is(old_strikes))
+  expect holds("storm", "100a 300e 310f 320g 900d")
+    or (not is_merged and holds("storm", old_strikes))
   expect deliver("", period).kept == 2
 }
 
@@ -777,8 +768,8 @@ test "whenever it's canceled or runs out of time, a merge leaves a whole archive
   })
 
   expect io.list_names(".").filter(name => name != ".storm.lock") == ["storm"]
-  expect target_is("50e 100a 250b 250c 250f 900d 950g")
-    or (not is_merged and target_is(old_strikes))
+  expect holds("storm", "50e 100a 250b 250c 250f 900d 950g")
+    or (not is_merged and holds("storm", old_strikes))
   expect deliver("") succeeds
 }
 
@@ -798,7 +789,7 @@ test "a merge can carry on after a failed read or write, which adds none of that
   })
 
   expect failures == 1 and counts == counted(4, 0, 4)
-  expect target_is("50e 100a 250b 250c 250f 260g 270h 900d")
+  expect holds("storm", "50e 100a 250b 250c 250f 260g 270h 900d")
 }
 
 // Merges 500 into an archive, and calls `meanwhile` before it says that there are no more records.
@@ -810,8 +801,6 @@ fn merge_500(folder: grants.Writable, name: Str, meanwhile: fn() fails io.Error)
 }
 
 const next_season = "5000x 6000y"
-
-fn holds(name: Str, text: Str) -> Bool { Fs.files.get(name) == archive_of(text) }
 
 // This leaves out lock files, and open files that have lost their names.
 fn all_archives() -> Map<Text, List<u8>> {
@@ -861,7 +850,7 @@ test "a merge doesn't replace an archive that was renamed into its target's plac
     io.rename("other", "storm")
   }) fails TargetChanged {}
 
-  expect holds("old", old_strikes) and target_is(next_season)
+  expect holds("old", old_strikes) and holds("storm", next_season)
 }
 
 test "a merge doesn't bring back a target that was deleted" {
@@ -902,22 +891,18 @@ test "a merge goes ahead if its link is made again, and leads to the same folder
   expect holds("2026/s", "100a 250b 250c 500e 900d")
 }
 
-fn save_text(text: Str) {
-  save(grants.writable("."), "storm", 12, add => add(records(text)))
-}
-
 test "a save during a merge stands, and the merge can be delivered again" {
   (saved, kept, merged) =
     each(("600w", 1, "500e 600w"), ("100a 250b 250c 901d", 4, "100a 250b 250c 500e 901d"))
 
   set_target()
-  expect merge_500(
-    grants.writable("."),
-    "storm",
-    () => expect save_text(saved) succeeds,
-  ) fails TargetChanged {}
-  expect target_is(saved)
-  expect deliver("500e") == counted(kept, 0, 1) and target_is(merged)
+  folder = grants.writable(".")
+  expect merge_500(folder, "storm", () => {
+    expect save(folder, "storm", 12, add => add(records(saved))) succeeds
+  }) fails TargetChanged {}
+
+  expect holds("storm", saved)
+  expect deliver("500e") == counted(kept, 0, 1) and holds("storm", merged)
 }
 
 test "a save that finishes after a merge replaces its result" {
@@ -927,7 +912,7 @@ test "a save that finishes after a merge replaces its result" {
     expect deliver("500e") == counted(4, 0, 1)
   })
 
-  expect target_is("600w")
+  expect holds("storm", "600w")
 }
 
 // Another program, which renames things just before one of this one's calls on files.
@@ -1215,7 +1200,7 @@ test "a target that's delivered to itself has its strikes added again, in a file
   set_target()
   itself = [Reader.open(io.open("storm"))]
   expect merge_archives(grants.writable("."), "storm", itself) == counted(4, 0, 4)
-  expect target_is(doubled)
+  expect holds("storm", doubled)
 
   bytes = archive_of(old_strikes)
   expect strikes.merge_archives(strikes.Archive.open(bytes), [strikes.Archive.open(bytes)])
@@ -1229,7 +1214,7 @@ test "a delivered archive is what its reader opened, even if its name has been s
   days = [Reader.open(io.open("day"))]
   save(folder, "day", 12, add => add(records("400f")))
   expect merge_archives(folder, "storm", days) == counted(4, 0, 1)
-  expect target_is("100a 250b 250c 300e 900d")
+  expect holds("storm", "100a 250b 250c 300e 900d")
 }
 
 test "a delivered archive that's cut short after it was opened fails the merge, and leaves nothing" {
@@ -1239,7 +1224,7 @@ test "a delivered archive that's cut short after it was opened fails the merge, 
   days = [Reader.open(io.open("day"))]
   io.open_to_write("day").resize(io.read("day").size - 1)
   expect merge_archives(folder, "storm", days) fails Damaged.truncated
-  expect target_is(old_strikes)
+  expect holds("storm", old_strikes)
   expect io.list_names(".") == [".storm.lock", "day", "storm"]
 }
 
@@ -1253,7 +1238,7 @@ test "replacing a period mends the records that are out of order in it, in a fil
   (period, mended) = (Period { first: 250, last: 260 }, "100a 255e 900d")
   expect deliver("255e", period) == counted(2, 2, 1)
   save(grants.writable("."), "saved", 12, add => add(records(mended)))
-  expect target_is(mended) and io.read("storm") == io.read("saved")
+  expect holds("storm", mended) and io.read("storm") == io.read("saved")
   expect strikes.merge(strikes.Archive.open(bytes), 12, period, add => add(records("255e")))
     == strikes.Merged { bytes: archive_of(mended), counts: counted(2, 2, 1) }
 }
@@ -1279,9 +1264,9 @@ test "a merge that lets other tasks run gives back the caller's own failure, and
     })
   })) fails SensorLost {}
 
-  expect target_is(old_strikes) and io.list_names(".") == [".storm.lock", "storm"]
+  expect holds("storm", old_strikes) and io.list_names(".") == [".storm.lock", "storm"]
   counts = tasks.uncanceled(forever, () => cores.without_blocking(() => deliver("500e")))
-  expect counts == counted(4, 0, 1) and target_is("100a 250b 250c 500e 900d")
+  expect counts == counted(4, 0, 1) and holds("storm", "100a 250b 250c 500e 900d")
 }
 
 test "a merge whose lock file is deleted doesn't undo the merge that then takes a turn" {
@@ -1291,7 +1276,7 @@ test "a merge whose lock file is deleted doesn't undo the merge that then takes 
     expect deliver("600f") == counted(4, 0, 1)
   }) fails TargetChanged {}
 
-  expect target_is("100a 250b 250c 600f 900d")
+  expect holds("storm", "100a 250b 250c 600f 900d")
 }
 
 test "two targets share their turns if their names start with the same 249 bytes, but not 248" {
