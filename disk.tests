@@ -917,23 +917,23 @@ test "a save that finishes after a merge replaces its result" {
 
 // Another program, which renames things just before one of this one's calls on files.
 type Meddler {
-  renames: List<(Path, Path)>,
+  move: Move,
   calls_left: Int,
-  // It may undo them, just before one of the reads that follow.
+  // It may undo the move, just before one of the reads that follow.
   reads_left: Int? = none,
 }
 
 fn Meddler.step(edit self) {
   @calls_left -= 1
   if @calls_left == -1 {
-    for (from, to) in @renames { rename_now(from, to) }
+    for (from, to) in @move.renames() { rename_now(from, to) }
   }
 }
 
 fn Meddler.step_to_read(edit self) {
   if @calls_left < 0 and @reads_left is some(left) {
     if left == 0 {
-      for (from, to) in @renames.reversed() { rename_now(to, from) }
+      for (from, to) in @move.renames().reversed() { rename_now(to, from) }
     }
 
     @reads_left = left - 1
@@ -1035,16 +1035,27 @@ Watched is Fs {
 fn swapping(a: Path, b: Path) -> List<(Path, Path)> { [(a, "aside"), (b, a), ("aside", b)] }
 
 // Ways to give current/s another meaning, if the link `next` leads to 2027.
-fn ways_to_meddle() -> List<List<(Path, Path)>> {
-  [
-    swapping("current", "next"),
-    swapping("2026", "2027"),
-    swapping("2026/s", "2027/s"),
-    swapping("2026/s", "2027/s") + swapping("current", "next"),
-    [("2026/s", "2026/old")],
-    [("2026", "old")],
-    [("current", "old")],
-  ]
+type Move =
+  | swap_links
+  | swap_folders
+  | swap_archives
+  | swap_archives_and_links  // The name leads to the same archive, but in the other folder.
+  | take_away_archive
+  | take_away_folder
+  | take_away_link
+
+table Move.renames(self) -> List<(Path, Path)> {
+  :swap_links              => swapping("current", "next")
+  :swap_folders            => swapping("2026", "2027")
+  :swap_archives           => swapping("2026/s", "2027/s")
+  :swap_archives_and_links => swapping("2026/s", "2027/s") + swapping("current", "next")
+  :take_away_archive       => [("2026/s", "2026/old")]
+  :take_away_folder        => [("2026", "old")]
+  :take_away_link          => [("current", "old")]
+}
+
+fn Move.leaves_no_archive(self) -> Bool {
+  self is :take_away_archive | :take_away_folder | :take_away_link
 }
 
 // A merge in these tests makes fewer calls than this.
@@ -1060,13 +1071,12 @@ fn expect_no_harm(take other: Meddler) {
   set_seasons()
   file_details.make_symlink("2027", "next")
   (folder, name) = current_target()
-  is_missing = other.renames.size == 1  // The other ways leave an archive under the name.
-  is_twofold = other.renames.size == 6
+  move = other.move
   var is_merged = true
   with Meddling = other, Disk, FileInfo, Fs = Watched {} {
     _ = merge_in_pieces(folder, name, [], 12, none, 30, add => add(records("500e"))) catch e {
       is_merged = false
-      if is_missing {
+      if move.leaves_no_archive() {
         expect e is TargetChanged(_) | CantMerge.missing_target | io.Error { reason: :missing, .. }
       } else {
         expect e is TargetChanged(_)
@@ -1077,7 +1087,7 @@ fn expect_no_harm(take other: Meddler) {
 
     // The limit begins with the last check, which looks at the folder and then at the archive. So
     // it can miss an archive that changes folders between the two.
-    if is_twofold and Meddling.came_last() { return }
+    if move is :swap_archives_and_links and Meddling.came_last() { return }
   }
 
   if is_merged {
@@ -1089,12 +1099,12 @@ fn expect_no_harm(take other: Meddler) {
 }
 
 test "whenever files, folders or links move, a merge adds to one archive or changes none" {
-  expect_no_harm(Meddler { renames: each(ways_to_meddle()), calls_left: each(0..enough_calls) })
+  expect_no_harm(Meddler { move: each(Move.all), calls_left: each(0..enough_calls) })
 }
 
-test "that's so even if they move back while it's reading or copying records" {
+test "if a swap is undone while a merge reads or copies, it adds to one archive or changes none" {
   expect_no_harm(Meddler {
-    renames: each(ways_to_meddle()[..3]),
+    move: each(Move.swap_links, :swap_folders, :swap_archives),
     calls_left: each(0..enough_calls),
     reads_left: each(0, 2, 5),
   })
@@ -1104,7 +1114,7 @@ test "whenever its link is switched, a merge only succeeds if it had that archiv
   set_seasons()
   file_details.make_symlink("2027", "next")
   (folder, name) = current_target()
-  other = Meddler { renames: swapping("current", "next"), calls_left: each(0..enough_calls) }
+  other = Meddler { move: :swap_links, calls_left: each(0..enough_calls) }
   var has_turn = false
   with Meddling = other, Disk, FileInfo, Fs = Watched {} {
     _ = merge(folder, name, 12, _ => {
