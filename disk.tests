@@ -1,5 +1,4 @@
 import cores
-import crc
 import file_changes
 import file_details
 import sim
@@ -8,153 +7,13 @@ import tasks
 
 import ./index/timelines { Burst, SmallRecord, Timeline, records_for }
 import ./merging/plain { Plan, records }
-import ./testing/answers {
-  expect_binary_search, expect_four_strikes, expect_plain_nearest, strike_at,
-}
-import ./testing/samples { archive_of, counted, old_strikes }
+import ./testing/samples { archive_of, counted, many_segments, old_strikes, squares, with_segments }
 
 with Fs, Disk, FileInfo, FileControl = FakeDisk.new()
 
 fn open_bytes(bytes: [u8], path: Path = "storm") -> Reader {
   io.save(path, bytes)
   Reader.open(io.open(path))
-}
-
-fn squares(count: Size) -> List<u8> { records_for(List.filled_by(count, i => i * i), 16) }
-
-test "a lookup in a file agrees with a full binary search" (timeline: Timeline, max_error: u8) {
-  times = timeline.times()
-  all = records_for(times, 10)
-  reader = open_bytes(strikes.encode(all, 10, max_error))
-  expect reader.records(0, times.size) == all
-  expect_binary_search(times, all, 10, moment => reader.find(moment))
-}
-
-test "opening a file reads its header and its index, and none of its records" {
-  reader = open_bytes(strikes.encode(squares(5000), 16, 4))
-  expect Disk.read_at.calls.size == 2
-  expect Disk.read_at.calls[0].result == :ok(header_size)
-  expect Disk.read_at.calls[1].result == :ok(reader.index.size)
-}
-
-test "a lookup makes one read, of its window" {
-  max_error = each(u32(4), 49, 50)
-  reader = open_bytes(strikes.encode(squares(5000), 16, max_error))
-  earlier = Disk.read_at.calls.size
-  expect reader.find(1_000_001)?.position == 1001
-  expect Disk.read_at.calls.size == earlier + 1
-  expect Disk.read_at.calls[earlier].result == :ok((2 * Int(max_error) + 2) * 16)
-}
-
-// The proofs about a Reader would say nothing if real reads didn't meet their condition.
-fn find_in(reader: Reader, contents: [u8], moment: Int) {
-  tested claim disk_holds(contents)
-
-  _ = reader.find(moment) catch Damaged.truncated { none }
-}
-
-test "both ways to read a window agree with what the file holds, even after a cut" {
-  bytes = strikes.encode(squares(500), 16, each(u32(49), 50))
-  reader = open_bytes(bytes)
-  size = bytes.size - each(0, 250 * 16, 400 * 16)
-  io.open_to_write("storm").resize(size)
-  find_in(reader, bytes[..size], 250 * 250)
-}
-
-test "windows on either side of a small one's size give the same strike, and the same failures" {
-  bytes = strikes.encode(squares(500), 16, each(u32(49), 50))
-  reader = open_bytes(bytes)
-  expect reader.find(250 * 250)?.position == 250
-  Disk.read_at.answer_next(:failed(:denied))
-  expect reader.find(250 * 250) fails io.Error { path: "storm", reason: :denied, .. }
-  io.open_to_write("storm").resize(bytes.size - 250 * 16)
-  expect reader.find(250 * 250) fails Damaged.truncated
-}
-
-test "a file that's cut short anywhere is refused" {
-  bytes = strikes.encode(squares(5), 16, 1)
-  for size in 0..bytes.size { expect open_bytes(bytes[..size]) fails Damaged.truncated }
-}
-
-test "a file with a damaged index is refused" {
-  var bytes = strikes.encode(squares(5), 16, 1)
-  bytes[60] ^= 1
-  expect open_bytes(bytes) fails Damaged.bad_segments
-}
-
-test "any flipped bit in a file's index is refused, and so is a byte after its records" {
-  bytes = strikes.encode(squares(5), 16, 1)
-  for bit in 0..8 * (bytes.size - 5 * 16) {
-    var damaged = copy bytes
-    damaged[bit / 8] ^= u8(1) << (bit % 8)
-    expect open_bytes(damaged) fails Damaged(_)
-  }
-
-  expect open_bytes(bytes + [0]) fails Damaged.trailing_bytes
-}
-
-test "a file that's cut short after it was opened is refused" {
-  bytes = strikes.encode(squares(100), 16, 1)
-  reader = open_bytes(bytes)
-  expect reader.find(99 * 99)?.position == 99
-  io.open_to_write("storm").resize(bytes.size - 1)
-  expect reader.find(99 * 99) fails Damaged.truncated
-  expect reader.records(98, 100) fails Damaged.truncated
-}
-
-// An index of this many segments takes 24 MB.
-const many_segments = 1_000_000
-
-fn open_in_10_mb() {
-  tasks.isolated(limits: tasks.Limits { memory: 10_000_000 }, () => {
-    _ = Reader.open(io.open("storm"))
-  })
-}
-
-test "a good header before a hole that's larger than memory is refused" {
-  var header = copy strikes.encode([], 16)[..header_size]
-  header.store_le64(24, many_segments)
-  header.store_le32(36, crc.crc32(0, header[..36]))
-  io.save("storm", header)
-  io.open_to_write("storm").resize(header_size + 24 * many_segments)
-  expect open_in_10_mb() fails Damaged.bad_segments
-}
-
-// An empty archive whose index is sound, and has a flat segment for each of the earliest moments.
-fn with_segments(count: Size) -> List<u8> {
-  var bytes = strikes.encode([], 16)
-  bytes.grow_to(header_size + 24 * count, 0)
-  for i in 1..count {
-    bytes.store_le64(header_size + 24 * i, u64.wrap(Int.min_value() + i))
-  }
-
-  bytes.store_le64(24, u64(count))
-  mend_checksums(edit bytes)
-  bytes
-}
-
-fn mend_checksums(edit index: [u8]) {
-  index.store_le32(32, crc.crc32(0, index[header_size..]))
-  index.store_le32(36, crc.crc32(0, index[..36]))
-}
-
-test "a flipped bit or a hole anywhere in an index is refused, without the memory to hold it" {
-  var bytes = with_segments(many_segments)
-  at = each(header_size, bytes.size / 2, bytes.size - 4096)
-  if each(true, false) {
-    bytes[at] ^= 1
-  } else {
-    bytes[at..at + 4096].fill(0)
-    mend_checksums(edit bytes)
-  }
-
-  io.save("storm", bytes)
-  expect open_in_10_mb() fails Damaged.bad_segments
-}
-
-test "a sound index opens, wherever its last part ends" {
-  count = each(1, 2) * segments_in_part + each(0, 1)
-  expect open_bytes(with_segments(count)).index.segment_count() == count
 }
 
 // Saves "storm". Small pieces reach the scratch file with few records, which keeps a simulation's
@@ -1125,84 +984,6 @@ test "whenever its link is switched, a merge only succeeds if it had that archiv
   }
 
   expect has_turn
-}
-
-test "a file's nearest strike: before, after, halfway, beyond the ends, and within a tolerance" {
-  reader = open_bytes(archive_of(old_strikes, each(u32(32), 0, 1, 0xffff_ffff)))
-  expect_four_strikes((moment, tolerance) => reader.find_nearest(moment, tolerance))
-  expect reader.find(5000) is none
-}
-
-test "an empty file has no nearest strike" {
-  reader = open_bytes(archive_of(""))
-  expect reader.find_nearest(0) is none
-  expect reader.find_nearest(0, each(0, u64.max_value())) is none
-}
-
-test "the nearest strike in a file after a merge" {
-  set_target()
-  _ = deliver("250f 600g")
-  reader = Reader.open(io.open("storm"))
-  expect reader.find_nearest(260) == strike_at(1, "250b", -10)
-  expect reader.find_nearest(575) == strike_at(4, "600g", 25)
-}
-
-test "the nearest strike in a file is the one that comparing with every strike chooses" (
-  timeline: Timeline,
-  size: SmallRecord,
-  max_error: u8,
-) {
-  (times, all) = (timeline.times(), timeline.noisy_records(size))
-  reader = open_bytes(strikes.encode(all, size, max_error))
-  expect_plain_nearest(times, all, size, (moment, limit) => reader.find_nearest(moment, limit))
-}
-
-// A strike at each moment from 0 to 99, with five thousand more at 1000 and then one at 2000.
-fn with_crowd() -> List<u8> {
-  times = List.filled_by(100, i => i) + List.filled(5000, 1000) + [2000]
-  strikes.encode(records_for(times, 16), 16, 4)
-}
-
-test "the nearest strike takes one window, or two if the strikes at its time begin before that one" {
-  reader = open_bytes(with_crowd())
-  (moment, position, reads) = each((50, 50, 1), (100, 99, 1), (999, 100, 1), (1001, 100, 2))
-  earlier = Disk.read_at.calls.size
-  expect reader.find_nearest(moment)?.position == position
-  expect Disk.read_at.calls.size == earlier + reads
-  for i in earlier..earlier + reads {
-    expect Disk.read_at.calls[i].result is some(:ok(size)) and size <= (2 * 4 + 2) * 16
-  }
-}
-
-test "a read for the nearest strike fails as a lookup's does" {
-  reader = open_bytes(with_crowd())
-  Disk.read_at.answer_next(:failed(:denied))
-  expect reader.find_nearest(1001) fails io.Error { path: "storm", reason: :denied, .. }
-}
-
-test "whichever read fails, tasks that share a reader get the nearest strike or the disk's error" {
-  reader = open_bytes(with_crowd())
-  simulate(() => {
-    _ = tasks.map([(100, 99), (1001, 100), (1500, 100)], ((moment, position)) => {
-      found = reader.find_nearest(moment) catch io.Error(_) { return }
-      expect found?.position == position
-    })
-  })
-}
-
-test "in a file that's cut short after it was opened, a nearest strike is right or refused" {
-  bytes = with_crowd()
-  reader = open_bytes(bytes)
-  io.open_to_write("storm").resize(bytes.size - 1)
-  expect reader.find_nearest(1001) fails Damaged.truncated
-  expect reader.find_nearest(999)?.position == 100
-}
-
-test "a file whose index was made for other records gives no nearest strike" {
-  var builder = strikes.Indexer(16, 1)
-  builder.add(records_for(List.filled_by(100, i => 1000 + i), 16))
-  reader = open_bytes(builder.finish() + squares(100))
-  expect reader.find_nearest(each(500, 1500)) fails Damaged.wrong_index
 }
 
 test "a target that's delivered to itself has its strikes added again, in a file and in memory" {
