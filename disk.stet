@@ -1,113 +1,19 @@
 // Archives in files. Only the index is held in memory, so a file can be of any size.
+//
+// The public calls are at the top of these parts:
+//
+//   disk/reader.stet   `Reader.open`, `find`, `find_nearest` and `records`
+//   disk/save.stet     `save`
+//   disk/merge.stet    `merge` and `merge_archives`
+//   disk/ranges.stet   `file_holds`, which is only for claims
 
 pub module
 
 import grants
 import io
 
-import ./merging/merger { Merger, Part, Stored }
-import ./merging/turns { Turn, with_turn }
-import ./saving/scratch { PieceSize, default_piece_size }
 import ./strikes {
   BadRecords, CantMerge, Damaged, Index, MergeCounts, Period, RecordSize, Strike, TargetChanged,
 }
 
-part disk/reader, disk/archive_file, disk/ranges, disk/save
-
-// Merges into the archive `name` the records that `fill` passes to the function that it's given, in
-// time order and any number at a time. A call of that function that fails has added nothing.
-//
-// The archive keeps its error, and at a shared moment its own strikes come first. Those in the
-// period that it's `replacing` are dropped, and a record outside that period is rejected.
-//
-// The result is saved as by `save`. `fill` isn't called if the merge fails with `CantMerge`, the
-// name can't be saved, or the archive is cut short or has a damaged index.
-//
-// While one merge has an archive, others fail with `CantMerge.busy`. A `save` takes no turn.
-// If that, or anything else, gives the name another meaning, the merge fails with `TargetChanged`.
-pub fn merge<E>(
-  folder: grants.Writable,
-  name: Str,
-  record_size: RecordSize,
-  replacing: Period? = none,
-  fill: fn(
-    fn([u8]) fails BadRecords | Damaged | io.Error,
-  ) fails E | BadRecords | Damaged | io.Error,
-) -> MergeCounts fails E | BadRecords | CantMerge | Damaged | TargetChanged | io.Error
-    uses Random, files {
-  merge_in_pieces(folder, name, [], record_size, replacing, default_piece_size, fill)
-}
-
-// Does the same with other archives' records. At a shared moment, they're in the order listed.
-pub fn merge_archives(
-  folder: grants.Writable,
-  name: Str,
-  archives: [Reader],
-  replacing: Period? = none,
-) -> MergeCounts fails BadRecords | CantMerge | Damaged | TargetChanged | io.Error
-    uses Random, files {
-  merge_in_pieces(folder, name, archives, none, replacing, default_piece_size, _ => {})
-}
-
-// `record_size` is that of the batches, if there may be any.
-fn merge_in_pieces<E>(
-  folder: grants.Writable,
-  name: Str,
-  archives: [Reader],
-  record_size: RecordSize?,
-  replacing: Period?,
-  piece_size: PieceSize,
-  fill: fn(
-    fn([u8]) fails BadRecords | Damaged | io.Error,
-  ) fails E | BadRecords | Damaged | io.Error,
-) -> MergeCounts fails E | BadRecords | CantMerge | Damaged | TargetChanged | io.Error {
-  with_target(folder, name, (target, turn) => {
-    size = target.index.record_size
-    stored = [Stored(target.index)] + archives.map(archive => Stored(archive.index))
-    var merging = Merger(stored, record_size else size, replacing, piece_size)
-    var counts = MergeCounts {}
-    save_in_pieces(
-      folder,
-      name,
-      size,
-      target.index.max_error(),
-      piece_size,
-      () => turn.confirm(folder, name),
-      write => {
-        fill(batch => merging.add(batch, part => read_source(target, archives, part), write))
-        counts = merging.finish(part => read_source(target, archives, part), write)
-      },
-    )
-
-    counts
-  })
-}
-
-type Target { index: Index, file: ArchiveFile }
-
-fn read_source(target: Target, archives: [Reader], part: Part) -> List<u8>
-    fails Damaged | io.Error {
-  match part.delivered {
-    none => target.file.bytes(target.index.offset_of(part.first), target.index.offset_of(part.end))
-    some(place) => archives[place].records(part.first, part.end)
-  }
-}
-
-// Passes `f` a merge's target. It stays the same file, even if a save gives its name to another.
-fn with_target<E>(
-  folder: grants.Writable,
-  name: Str,
-  f: fn(Target, Turn) -> MergeCounts fails E | io.Error,
-) -> MergeCounts fails E | CantMerge | Damaged | TargetChanged | io.Error {
-  // `with_open` would create a missing file, and follow a link.
-  if folder.readable.stat(name)?.kind != :file {
-    check_can_save(folder, name)
-    fail CantMerge.missing_target
-  }
-
-  // The target is only opened in this merge's turn, so it has the strikes of every earlier one.
-  with_turn(folder, name, turn => folder.with_open(name, durable: false, file => {
-    turn.confirm(folder, name)  // So the file that was opened is the one that was found.
-    f(Target { index: read_index(:granted(file)), file: :granted(file) }, turn)
-  }))
-}
+part disk/reader, disk/save, disk/merge, disk/target, disk/archive_file, disk/ranges

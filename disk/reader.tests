@@ -1,3 +1,5 @@
+// Lookups come first, and then nearest strikes.
+
 import system { FakeDisk }
 import tasks
 

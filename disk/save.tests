@@ -1,3 +1,6 @@
+// In order: what a save writes, the names that it refuses, its failures, saves at the same time,
+// and killed saves' hidden files.
+
 import file_changes
 import sim
 import system { FakeDisk, OpenFile }
@@ -7,6 +10,24 @@ import /index/timelines { Burst, SmallRecord, Timeline, records_for }
 import /testing/samples { squares }
 
 with Fs, Disk, FileInfo, FileControl = FakeDisk.new()
+
+// Saves "storm". Small pieces reach the scratch file with few records, which keeps a simulation's
+// runs short. With a `pause` after each batch, the records come as they would from a sensor.
+fn save_batches(
+  all: [u8],
+  record_size: RecordSize = 16,
+  max_error: u32 = default_max_error,
+  batch_count: Size = 2,
+  piece_size: PieceSize = 40,
+  pause: Duration? = none,
+) {
+  save_in_pieces(grants.writable("."), "storm", record_size, max_error, piece_size, add => {
+    for batch in all.chunks(batch_count * record_size) {
+      add(batch)
+      if pause is some(time) { _ = tasks.sleep(time) }
+    }
+  })
+}
 
 test "a saved file is the archive that encode makes, and nothing else is left" {
   // The largest is several pieces.
