@@ -13,7 +13,6 @@ import ./index/nearest { is_right_nearest, nearest_time }
 import ./index/records { is_first_at_or_after, is_in_order, times_in }
 import ./merging/merger { Merger, Stored }
 import ./merging/period
-import ./merging/turns
 import ./saving/scratch { default_piece_size }
 
 pub type BadRecords = indexer.BadRecords
@@ -26,7 +25,7 @@ pub type Nearest = nearest.Nearest
 pub type Period = period.Period
 pub type RecordSize = records.RecordSize
 pub type Strike = lookup.Strike
-pub type TargetChanged = turns.TargetChanged
+pub type TargetChanged = merger.TargetChanged
 pub type Window = model.Window
 
 // Makes an archive in memory, from records that lie end to end in time order. Every prediction will

@@ -4,6 +4,7 @@
 part of disk
 
 import ../merging/merger { Merger, Part, Stored }
+import ../saving/draft { Draft }
 import ../saving/scratch { PieceSize, default_piece_size }
 
 // Merges into the archive `name` the records that `fill` passes to the function that it's given, in
@@ -53,25 +54,25 @@ fn merge_in_pieces<E>(
     fn([u8]) fails BadRecords | Damaged | io.Error,
   ) fails E | BadRecords | Damaged | io.Error,
 ) -> MergeCounts fails E | BadRecords | CantMerge | Damaged | TargetChanged | io.Error {
-  with_target(folder, name, (target, turn) => {
+  with_target(folder, name, target => {
     size = target.index.record_size
     stored = [Stored(target.index)] + archives.map(archive => Stored(archive.index))
     var merging = Merger(stored, record_size else size, replacing, piece_size)
-    var counts = MergeCounts {}
-    save_in_pieces(
-      folder,
-      name,
-      size,
-      target.index.max_error(),
-      piece_size,
-      () => turn.confirm(folder, name),
-      write => {
-        fill(batch => merging.add(batch, part => read_source(target, archives, part), write))
-        counts = merging.finish(part => read_source(target, archives, part), write)
-      },
-    )
+    with_scratch_file(folder, name, file => {
+      var draft = Draft(size, target.index.max_error(), piece_size)
+      fill(batch => {
+        merging.add(
+          batch,
+          part => read_source(target, archives, part),
+          piece => draft.add(piece, file),
+        )
+      })
 
-    counts
+      counts =
+        merging.finish(part => read_source(target, archives, part), piece => draft.add(piece, file))
+      target.replace_with(draft, file)
+      counts
+    })
   })
 }
 

@@ -24,17 +24,28 @@ pub fn save<E>(
   save_in_pieces(folder, name, record_size, max_error, default_piece_size, fill)
 }
 
-// Writes and copies the records about `piece_size` bytes at a time. `confirm` can stop it from
-// replacing the file.
+// Writes and copies the records about `piece_size` bytes at a time.
 fn save_in_pieces<E>(
   folder: grants.Writable,
   name: Str,
   record_size: RecordSize,
   max_error: u32,
   piece_size: PieceSize,
-  confirm: fn() fails E | io.Error = do_nothing,
   fill: fn(fn([u8]) fails BadRecords | io.Error) fails E | BadRecords | io.Error,
 ) fails E | BadRecords | io.Error {
+  with_scratch_file(folder, name, file => {
+    var draft = Draft(record_size, max_error, piece_size)
+    fill(batch => draft.add(batch, file))
+    draft.save(folder, name, file)
+  })
+}
+
+// Passes `f` an empty file, where it can park the records that are to be saved as `name`.
+fn with_scratch_file<T: Owned, E>(
+  folder: grants.Writable,
+  name: Str,
+  f: fn(grants.File) -> T fails E | io.Error,
+) -> T fails E | io.Error {
   // The caller may not be able to supply its records again.
   check_can_save(folder, name)
 
@@ -47,13 +58,9 @@ fn save_in_pieces<E>(
       fail e
     }
 
-    var draft = Draft(record_size, max_error, piece_size)
-    fill(batch => draft.add(batch, file))
-    draft.save(folder, name, file, confirm)
+    f(file)
   })
 }
-
-fn do_nothing() {}
 
 // Begins a save and abandons it, which tries the name and leaves any old file as it was.
 fn check_can_save(folder: grants.Writable, name: Str) fails io.Error {

@@ -32,6 +32,14 @@ pub CantMerge is Shown {
   }
 }
 
+// A merge's target stopped being the archive that it had found. The merge changed no archive, so
+// it's safe to deliver again.
+pub data TargetChanged {}
+
+pub TargetChanged is Shown {
+  fn text(self) -> Text { "the target changed during the merge, so nothing was merged" }
+}
+
 // How many of the target's records were kept and dropped, and how many were added.
 pub data MergeCounts { kept: Size = 0, dropped: Size = 0, added: Size = 0 }
 

@@ -37,24 +37,26 @@ pub fn Draft.add(edit self, batch: [u8], file: grants.File) fails BadRecords | i
   }
 }
 
-// Replaces the file `name` with the archive, unless `confirm` fails. That's called on either side
-// of settling the name's folder, and again once the records have been copied.
-pub fn Draft.save<E>(
-  take self,
-  folder: grants.Writable,
-  name: Str,
-  file: grants.File,
-  confirm: fn() fails E | io.Error,
-) fails E | io.Error {
-  spec all = old @scratch.records
-  spec fitted = old @builder
+// Whether these are the records that were added, and an index that was fitted to them.
+pub spec fn Draft.consists_of(self, index: [u8], parked: Scratch) -> Bool {
+  all = @scratch.records
+  parked.records == all
+    and (all.size > max_proved_size
+      or is_index_of(index, all, @builder.record_size, @builder.max_error()))
+}
 
+// Returns the index, and the records to copy behind it.
+pub fn Draft.finish(take self) -> (List<u8>, Scratch) {
+  claim (old self).consists_of(result.0, result.1)
+
+  Draft { builder, scratch: parked } = take self
+  (builder.finish(), parked)
+}
+
+// Replaces the file `name` with the archive. `file` is the scratch file.
+pub fn Draft.save(take self, folder: grants.Writable, name: Str, file: grants.File) fails io.Error {
   // The records that it copies are those that were added, behind an index that was fitted to them.
-  claim before Scratch.copy_behind(copied, index, _, _) {
-    copied.records == all
-      and (all.size > max_proved_size
-        or is_index_of(index, all, fitted.record_size, fitted.max_error()))
-  }
+  claim before Scratch.copy_behind(copied, index, _, _) { (old self).consists_of(index, copied) }
 
   // They're copied once, and only the file of that name is changed.
   claim Scratch.copy_behind.calls.size <= 1 and grants.Writable.save_with.calls.size <= 1
@@ -65,14 +67,6 @@ pub fn Draft.save<E>(
     Scratch.copy_behind returned _ and grants.Writable.save_with returned _
   }
 
-  Draft { builder, scratch: parked } = take self
-  index = builder.finish()
-  confirm()
-
-  // This opens the folder first and keeps to it, wherever a link or a rename then takes the name.
-  folder.save_with(name, add => {
-    confirm()
-    parked.copy_behind(index, file, add)
-    confirm()
-  })
+  (index, parked) = @finish()
+  folder.save_with(name, add => parked.copy_behind(index, file, add))
 }
