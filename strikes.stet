@@ -11,7 +11,7 @@ import ./index/lookup
 import ./index/model { covers_all_time, fits_up_to, rank }
 import ./index/nearest { is_right_nearest, nearest_time }
 import ./index/records { is_first_at_or_after, is_in_order, times_in }
-import ./merging/merger { Merger, Stored }
+import ./merging/merger { Merger, Part, Stored, place_of }
 import ./merging/period
 import ./saving/scratch { default_piece_size }
 
@@ -178,25 +178,26 @@ pub fn merge<E>(
   replacing: Period? = none,
   fill: fn(fn([u8]) fails BadRecords | Damaged) fails E | BadRecords | Damaged,
 ) -> Merged fails E | BadRecords | CantMerge | Damaged {
-  merge_all(target, [], record_size, replacing, fill)
+  merge_in_pieces(target, [], record_size, replacing, fill)
 }
 
 // Does the same with other archives' records. At a shared moment, they're in the order listed.
 pub fn merge_archives(target: Archive, archives: [Archive], replacing: Period? = none) -> Merged
     fails BadRecords | CantMerge | Damaged {
-  merge_all(target, archives, target.index.record_size, replacing, _ => {})
+  merge_in_pieces(target, archives, none, replacing, _ => {})
 }
 
-fn merge_all<E>(
+// `batch_record_size` is none if there will be no batches. disk/merge.stet does the same in a file.
+fn merge_in_pieces<E>(
   target: Archive,
   archives: [Archive],
-  record_size: RecordSize,
+  batch_record_size: RecordSize?,
   replacing: Period?,
   fill: fn(fn([u8]) fails BadRecords | Damaged) fails E | BadRecords | Damaged,
 ) -> Merged fails E | BadRecords | CantMerge | Damaged {
   stored = [Stored(target.index)] + archives.map(archive => Stored(archive.index))
-  var merging = Merger(stored, record_size, replacing, default_piece_size)
-  var output = Output { builder: Indexer(record_size, target.index.max_error()) }
+  var merging = Merger(stored, batch_record_size, replacing, default_piece_size)
+  var output = Output { builder: Indexer(target.index.record_size, target.index.max_error()) }
   fill(batch => {
     merging.add(batch, part => read_part(target, archives, part), piece => output.add(piece))
   })
@@ -205,8 +206,8 @@ fn merge_all<E>(
   Merged { bytes: output.finish(), counts }
 }
 
-fn read_part(target: Archive, archives: [Archive], part: merger.Part) -> List<u8> {
-  match part.delivered {
+fn read_part(target: Archive, archives: [Archive], part: Part) -> List<u8> {
+  match place_of(part.source) {
     none => target.records(part.first, part.end)
     some(place) => archives[place].records(part.first, part.end)
   }

@@ -3,7 +3,7 @@
 
 part of disk
 
-import ../merging/merger { Merger, Part, Stored }
+import ../merging/merger { Merger, Part, Stored, place_of }
 import ../saving/draft { Draft }
 import ../saving/scratch { PieceSize, default_piece_size }
 
@@ -42,12 +42,12 @@ pub fn merge_archives(
   merge_in_pieces(folder, name, archives, none, replacing, default_piece_size, _ => {})
 }
 
-// `record_size` is that of the batches, if there may be any.
+// `batch_record_size` is none if there will be no batches. strikes.stet does the same in memory.
 fn merge_in_pieces<E>(
   folder: grants.Writable,
   name: Str,
   archives: [Reader],
-  record_size: RecordSize?,
+  batch_record_size: RecordSize?,
   replacing: Period?,
   piece_size: PieceSize,
   fill: fn(
@@ -55,30 +55,28 @@ fn merge_in_pieces<E>(
   ) fails E | BadRecords | Damaged | io.Error,
 ) -> MergeCounts fails E | BadRecords | CantMerge | Damaged | TargetChanged | io.Error {
   with_target(folder, name, target => {
-    size = target.index.record_size
     stored = [Stored(target.index)] + archives.map(archive => Stored(archive.index))
-    var merging = Merger(stored, record_size else size, replacing, piece_size)
+    var merging = Merger(stored, batch_record_size, replacing, piece_size)
     with_scratch_file(folder, name, file => {
-      var draft = Draft(size, target.index.max_error(), piece_size)
+      var draft = Draft(target.index.record_size, target.index.max_error(), piece_size)
       fill(batch => {
         merging.add(
           batch,
-          part => read_source(target, archives, part),
+          part => read_part(target, archives, part),
           piece => draft.add(piece, file),
         )
       })
 
       counts =
-        merging.finish(part => read_source(target, archives, part), piece => draft.add(piece, file))
+        merging.finish(part => read_part(target, archives, part), piece => draft.add(piece, file))
       target.replace_with(draft, file)
       counts
     })
   })
 }
 
-fn read_source(target: Target, archives: [Reader], part: Part) -> List<u8>
-    fails Damaged | io.Error {
-  match part.delivered {
+fn read_part(target: Target, archives: [Reader], part: Part) -> List<u8> fails Damaged | io.Error {
+  match place_of(part.source) {
     none => target.file.bytes(target.index.offset_of(part.first), target.index.offset_of(part.end))
     some(place) => archives[place].records(part.first, part.end)
   }

@@ -1,7 +1,4 @@
 // A merge, apart from fetching and storing its bytes. Archives in memory and on disk share it.
-//
-// Each *source* has a lane of the interleaver, in the order that breaks ties: the target, then any
-// delivered archives, and last the caller's batches.
 
 import ../index/indexer { BadRecords }
 import ../index/layout { Damaged }
@@ -50,13 +47,27 @@ pub fn Stored.new(index: Index) -> Stored {
   Stored { record_size: index.record_size, record_count: index.record_count() }
 }
 
-// The records from `first` up to `end` of the archive at a place in the delivery, or of the target.
-pub data Part { delivered: Size?, first: Size, end: Size }
+// Where records come from. Sources are numbered in the order that breaks ties: the target, then any
+// delivered archives, and last the caller's batches. Each has the interleaver's lane of its number.
+pub type Source = Size
+
+const target: Source = 0
+
+// A stored source's place in the caller's list of archives, or none if it's the target.
+pub fn place_of(source: Source) -> Size? {
+  claim match result {
+    none => source == 0
+    some(place) => source == 1 + place
+  }
+
+  if source == target { none } else { source - 1 }
+}
+
+// A stored source's records, from `first` up to `end`.
+pub data Part { source: Source, first: Size, end: Size }
 
 // How far a source has been taken. `start` is the position in the delivery of its first record.
 type Progress { start: Size, taken: Size = 0, received: ProofOnly<List<u8>> = proof_only([]) }
-
-const target = 0
 
 // However many archives there are, their buffers come to about this many pieces.
 const pieces_in_buffers = 32
@@ -85,6 +96,8 @@ pub type Merger {
   claim @counts.kept + @counts.dropped == @progress[target].taken
   claim @counts.added + @progress[target].taken == @progress.sum(progress => progress.taken)
 
+fn Merger.batch_source(self) -> Source { @stored.size }
+
 // The target's records, apart from those in any period that's being replaced.
 spec fn kept_of(all: [u8], record_size: RecordSize, replacing: Period?) -> [u8] {
   period = replacing else return all
@@ -92,7 +105,7 @@ spec fn kept_of(all: [u8], record_size: RecordSize, replacing: Period?) -> [u8] 
 }
 
 // The bytes of the batches that have been accepted.
-spec fn Merger.batches(self) -> [u8] { @progress[@stored.size].received }
+spec fn Merger.batches(self) -> [u8] { @progress[@batch_source()].received }
 
 // Whether what it has taken from each archive is the start of that one's `records`.
 spec fn Merger.has_read(self, records: [List<u8>]) -> Bool {
@@ -103,8 +116,7 @@ spec fn Merger.has_read(self, records: [List<u8>]) -> Bool {
 // Whether each read so far has returned the part of the archives' `records` that it asked for.
 spec fn reads_agree(records: [List<u8>], record_size: RecordSize) -> Bool {
   every fetch(part, _) returned bytes {
-    source = if part.delivered is some(place) { place + 1 } else { 0 }
-    source < records.size and appears_at(records[source], bytes, part.first * record_size)
+    part.source < records.size and appears_at(records[part.source], bytes, part.first * record_size)
   }
 }
 
@@ -113,20 +125,24 @@ spec fn Merger.is_like(self, before: Merger) -> Bool {
   @stored == before.stored
     and @replacing == before.replacing
     and @lanes.record_size == before.lanes.record_size
-    and @lanes.has_ended(@stored.size) == before.lanes.has_ended(@stored.size)
+    and @lanes.has_ended(@batch_source()) == before.lanes.has_ended(@batch_source())
 }
 
-// `stored` has the target and then any delivered archives, and `record_size` is the batches'.
+// `stored` has the target and then any delivered archives, and `batch_record_size` is none if there
+// will be no batches.
 pub fn Merger.new(
   take stored: List<Stored>,
-  record_size: RecordSize,
+  batch_record_size: RecordSize?,
   replacing: Period?,
   piece_size: PieceSize,
 ) -> Merger fails CantMerge {
   require stored.size > 0
   claim succeeds
     == ((replacing else all_time).first <= (replacing else all_time).last
-      and every archive in old stored { archive.record_size == record_size })
+      and every archive in old stored {
+        archive.record_size == (batch_record_size else (old stored)[target].record_size)
+      })
+
   claim if succeeds {
     result.stored == old stored
       and result.replacing == replacing
@@ -134,10 +150,10 @@ pub fn Merger.new(
   }
 
   if replacing is some(period) and period.last < period.first { fail :backward_period }
-  for size in stored.map(archive => archive.record_size) + [record_size] {
-    if size != stored[target].record_size {
-      fail :different_record_sizes(stored[target].record_size, size)
-    }
+
+  record_size = stored[target].record_size
+  for size in stored.map(archive => archive.record_size) + [batch_record_size else record_size] {
+    if size != record_size { fail :different_record_sizes(record_size, size) }
   }
 
   var progress: List<Progress> = [Progress { start: 0 }], start = 0
@@ -175,7 +191,7 @@ pub fn Merger.add<E>(
 
   // A batch waits for the next call, since merging it now could fail with part of it written.
   @catch_up(read, write)
-  @deliver(@stored.size, batch)
+  @deliver(@batch_source(), batch)
 }
 
 // Writes all that's left, once there are no more batches.
@@ -206,7 +222,7 @@ pub fn Merger.finish<E>(
   }
 
   @catch_up(read, write)
-  @lanes.end_lane(@stored.size)
+  @lanes.end_lane(@batch_source())
   @catch_up(read, write)
   proof @lanes.all_is_sent()
   @flush(write)
@@ -218,7 +234,10 @@ pub fn Merger.finish<E>(
 fn Merger.catch_up<E>(edit self, read: fn(Part) -> List<u8> fails E, write: fn([u8]) fails E)
     fails E | BadRecords | Damaged {
   claim @is_like(old self) and @batches() == (old self).batches()
-  claim if succeeds { @lanes.leader is none or @lanes.empty_lane() == @stored.size }
+  claim if succeeds {
+    @lanes.leader is none or @lanes.empty_lane() == @batch_source()
+  }
+
   claim every records: List<List<u8>> {
     if (old self).has_read(records) and reads_agree(records, @lanes.record_size) {
       @has_read(records)
@@ -235,7 +254,7 @@ fn Merger.catch_up<E>(edit self, read: fn(Part) -> List<u8> fails E, write: fn([
     @lanes.copy_to(edit @piece, @piece_size)
     if @piece.size >= @piece_size {
       @flush(write)
-    } else if @lanes.empty_lane() is some(source) and source < @stored.size {
+    } else if @lanes.empty_lane() is some(source) and source < @batch_source() {
       @read_on(source, read)
     } else {
       return
@@ -257,10 +276,10 @@ fn Merger.flush<E>(edit self, write: fn([u8]) fails E) fails E {
   @piece.clear()
 }
 
-// Refills or ends an archive's lane.
-fn Merger.read_on<E>(edit self, source: Size, read: fn(Part) -> List<u8> fails E)
+// Refills or ends a stored source's lane.
+fn Merger.read_on<E>(edit self, source: Source, read: fn(Part) -> List<u8> fails E)
     fails E | BadRecords | Damaged {
-  proved require @lanes.empty_lane() == source, source < @stored.size
+  proved require @lanes.empty_lane() == source, source < @batch_source()
   claim @is_like(old self) and @batches() == (old self).batches()
   claim every records: List<List<u8>> {
     if (old self).has_read(records) and reads_agree(records, @lanes.record_size) {
@@ -268,43 +287,57 @@ fn Merger.read_on<E>(edit self, source: Size, read: fn(Part) -> List<u8> fails E
     }
   }
 
-  first = @progress[source].taken
-  end = min(first + @records_in_read(), @stored[source].record_count)
-  if first == end {
+  part = @part_from(source, @progress[source].taken)
+  if part.first == part.end {
     @lanes.end_lane(source)
   } else if source == target {
-    batch = fetch(Part { delivered: none, first, end }, read)
-    @keep(batch) catch BadRecords(_) { fail Damaged.unsorted_target }
+    batch = fetch(part, read)
+    @keep(batch) catch BadRecords(_) { fail unsorted(source) }
   } else {
-    place = source - 1
-    batch = fetch(Part { delivered: place, first, end }, read)
-    @deliver(source, batch) catch problem {
-      if problem is :out_of_order(_) { fail Damaged.unsorted_delivery(place) }
+    batch = fetch(part, read)
+    @deliver(source, batch) catch problem { @refuse(source, problem, read) }
+  }
+}
 
-      // Archives are read side by side, so one that's listed earlier may have a fault to come.
-      for earlier in 0..place { @check_unread(earlier, read) }
-      fail problem
+// As many of a stored source's records, from `first` on, as one read takes.
+fn Merger.part_from(self, source: Source, first: Size) -> Part {
+  Part { source, first, end: min(first + @records_in_read(), @stored[source].record_count) }
+}
+
+fn Merger.records_in_read(self) -> Size {
+  share = min(@piece_size, pieces_in_buffers * @piece_size / @stored.size)
+  max(share / @lanes.record_size, 1)
+}
+
+// Fails the merge for the `problem` that a delivered archive has, or for one that comes before it.
+fn Merger.refuse<E>(self, source: Source, problem: BadRecords, read: fn(Part) -> List<u8> fails E)
+    fails E | BadRecords | Damaged {
+  if problem is :out_of_order(_) { fail unsorted(source) }
+
+  // The first record outside the period is the one to name. Archives are read side by side, so
+  // that may be among the unread records of one that's listed earlier.
+  for earlier in target + 1..source { @check_unread(earlier, read) }
+  fail problem
+}
+
+// Fails at the first record outside the period that's still to be taken from a delivered archive.
+fn Merger.check_unread<E>(self, source: Source, read: fn(Part) -> List<u8> fails E)
+    fails E | BadRecords | Damaged {
+  (progress, period) = (@progress[source], @replacing else all_time)
+
+  // These records will never be merged, so a part needn't carry on from the one before it.
+  latest = all_time.first
+  for first in progress.taken..@stored[source].record_count by @records_in_read() {
+    batch = fetch(@part_from(source, first), read)
+    period.check(batch, @lanes.record_size, latest, progress.start + first) catch :out_of_order(_) {
+      fail unsorted(source)
     }
   }
 }
 
-// Fails at the first record outside the period that's still to be taken from a delivered archive.
-fn Merger.check_unread<E>(self, place: Size, read: fn(Part) -> List<u8> fails E)
-    fails E | BadRecords | Damaged {
-  (progress, count) = (@progress[place + 1], @stored[place + 1].record_count)
-  period = @replacing else all_time
-  for first in progress.taken..count by @records_in_read() {
-    batch =
-      fetch(Part { delivered: place, first, end: min(first + @records_in_read(), count) }, read)
-    period.check(
-      batch,
-      @lanes.record_size,
-      Int.min_value(),
-      progress.start + first,
-    ) catch :out_of_order(_) {
-      fail Damaged.unsorted_delivery(place)
-    }
-  }
+// Records that are out of order in a stored source are damage, and not the caller's mistake.
+fn unsorted(source: Source) -> Damaged {
+  if place_of(source) is some(place) { :unsorted_delivery(place) } else { :unsorted_target }
 }
 
 // A claim can't ask about the calls of a parameter, so they all go through these.
@@ -313,11 +346,6 @@ inline fn fetch<E>(part: Part, read: fn(Part) -> List<u8> fails E) -> List<u8> f
 }
 
 inline fn pass_piece<E>(piece: [u8], write: fn([u8]) fails E) fails E { write(piece) }
-
-fn Merger.records_in_read(self) -> Size {
-  share = min(@piece_size, pieces_in_buffers * @piece_size / @stored.size)
-  max(share / @lanes.record_size, 1)
-}
 
 // Takes the target's next records, apart from those that are being replaced.
 fn Merger.keep(edit self, take batch: List<u8>) fails BadRecords {
@@ -340,7 +368,7 @@ fn Merger.keep(edit self, take batch: List<u8>) fails BadRecords {
 }
 
 // Takes the next records of a delivered source, or else none of them.
-fn Merger.deliver(edit self, source: Size, take batch: List<u8>) fails BadRecords {
+fn Merger.deliver(edit self, source: Source, take batch: List<u8>) fails BadRecords {
   require @lanes.empty_lane() == source, source != target
   claim succeeds == (old @replacing else all_time).admits(
     old batch,

@@ -1,8 +1,7 @@
 import ./plain { FewMoments, Plan, records }
 
 fn part_of(sources: [List<u8>], part: Part, size: RecordSize) -> List<u8> {
-  source = if part.delivered is some(place) { place + 1 } else { 0 }
-  sources[source][part.first * size..part.end * size]
+  sources[part.source][part.first * size..part.end * size]
 }
 
 fn merger_of(sources: [List<u8>], size: RecordSize, period: Period?, piece_size: Size) -> Merger {
