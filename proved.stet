@@ -25,10 +25,7 @@ pub fn round_trip(all: [u8], record_size: RecordSize, max_error: u32, moment: In
 
   bytes = encode(all, record_size, max_error)
   archive = Archive.open(bytes)
-
-  // The opened archive has the same records, and the index that was fitted to them.
-  prove bytes[archive.index.size..] == all and archive.index.record_size == record_size
-  proof stored_index_describes(archive.index, bytes, moment)
+  proof archive_is_described(archive.index, bytes, all, record_size, max_error)
   archive.find(moment)
 }
 
@@ -81,8 +78,7 @@ pub fn find_in_file(
 
   reader = Reader.open(file)
   proof if reader.index.is_stored_in(contents) {
-    prove contents[reader.index.size..] == all and reader.index.record_size == record_size
-    stored_index_describes(reader.index, contents, moment)
+    archive_is_described(reader.index, contents, all, record_size, max_error)
   }
 
   reader.find(moment)

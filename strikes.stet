@@ -144,16 +144,11 @@ pub fn Archive.find_nearest(self, moment: Int, tolerance: u64? = none) -> Neares
   window = @index.window(moment)
   bytes = @records(window.first, window.end)
   records.fetch_ahead(bytes, @index.record_size)
-  proof nearest.window_has_nearest_time(@index, @bytes, moment, tolerance)
+  proof nearest.two_windows_are_enough(@index, @bytes, moment, tolerance)
   time = try nearest_time(@index, moment, tolerance, window, bytes)
-  proof lookup.any_window_is_safe(@index, @bytes, time, window)
 
   // The strikes at that time may begin before this window, and then it takes their own.
   first = @index.search(time, window, bytes) catch :wrong_index { @find(time) }
-  proof if is_in_order(times) {
-    nearest.first_at_nearest_time(@index, @bytes, moment, tolerance, time, first)
-  }
-
   Nearest(moment, time, first)
 }
 

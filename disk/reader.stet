@@ -16,6 +16,11 @@ pub type Reader { pub readonly index: Index, file: io.File }
 
 pub spec fn Reader.name(self) -> Str { @file.name }
 
+// Whether the file holds what's `left` of the `whole` archive: all of it, or just its start.
+spec fn Reader.has_start_of(self, whole: [u8], left: [u8]) -> Bool {
+  whole.size == @index.file_size and left.is_prefix_of(whole) and file_holds(@file.name, left)
+}
+
 // Reads and checks the index, and none of the records.
 pub fn Reader.open(take file: io.File) -> Reader fails Damaged | io.Error uses files.read {
   claim never panics
@@ -46,12 +51,7 @@ pub inline fn Reader.find(self, moment: Int) -> Strike? fails Damaged | io.Error
   // Whatever the index says, it never gives the wrong strike, even if the file has been cut short.
   claim every whole: List<u8> {
     every left: List<u8> {
-      if succeeds
-          and whole.size == @index.file_size
-          and left.is_prefix_of(whole)
-          and file_holds(@file.name, left) {
-        @index.is_right(whole, moment, result)
-      }
+      if succeeds and @has_start_of(whole, left) { @index.is_right(whole, moment, result) }
     }
   } by {
     window_is_enough(@index, whole, moment)
@@ -96,15 +96,13 @@ pub fn Reader.find_nearest(self, moment: Int, tolerance: u64? = none) -> Nearest
   claim every whole: List<u8> {
     every left: List<u8> {
       if succeeds
-          and whole.size == @index.file_size
-          and is_in_order(times_in(whole[@index.size..], @index.record_size))
-          and left.is_prefix_of(whole)
-          and file_holds(@file.name, left) {
+          and @has_start_of(whole, left)
+          and is_in_order(times_in(whole[@index.size..], @index.record_size)) {
         is_right_nearest(whole[@index.size..], @index.record_size, moment, tolerance, result)
       }
     }
   } by {
-    nearest.window_has_nearest_time(@index, whole, moment, tolerance)
+    nearest.two_windows_are_enough(@index, whole, moment, tolerance)
   }
 
   // If the file is whole and the predictions are within the error, only the disk can make it fail.
@@ -115,7 +113,7 @@ pub fn Reader.find_nearest(self, moment: Int, tolerance: u64? = none) -> Nearest
       succeeds or fails io.Error
     }
   } by {
-    nearest.window_has_nearest_time(@index, whole, moment, tolerance)
+    nearest.two_windows_are_enough(@index, whole, moment, tolerance)
   }
 
   // It reads its moment's window once, and makes at most one lookup.
@@ -131,27 +129,6 @@ pub fn Reader.find_nearest(self, moment: Int, tolerance: u64? = none) -> Nearest
 
   // The strikes at that time may begin before this window, and then it takes their own.
   first = @index.search(time, window, bytes) catch :wrong_index { @find(time) }
-  prove every whole: List<u8> {
-    every left: List<u8> {
-      if whole.size == @index.file_size
-          and is_in_order(times_in(whole[@index.size..], @index.record_size))
-          and left.is_prefix_of(whole)
-          and file_holds(@file.name, left) {
-        Nearest(moment, time, first) returns found
-          and is_right_nearest(whole[@index.size..], @index.record_size, moment, tolerance, found)
-      }
-    }
-  } by {
-    if whole.size == @index.file_size
-        and is_in_order(times_in(whole[@index.size..], @index.record_size))
-        and left.is_prefix_of(whole)
-        and file_holds(@file.name, left) {
-      nearest.window_has_nearest_time(@index, whole, moment, tolerance)
-      lookup.any_window_is_safe(@index, whole, time, window)
-      nearest.first_at_nearest_time(@index, whole, moment, tolerance, time, first)
-    }
-  }
-
   Nearest(moment, time, first)
 }
 

@@ -6,7 +6,7 @@
 must not panic
 
 import ./layout { Damaged }
-import ./lookup { Index, Strike, window_has_rank }
+import ./lookup { Index, Strike, any_window_is_safe, window_has_rank }
 import ./model { Window }
 import ./records { RecordSize, is_in_order, time_at, times_in }
 
@@ -95,28 +95,51 @@ pub spec fn is_right_time(times: [Int], moment: Int, tolerance: u64?, found: Int
   }
 }
 
-// A moment's window gives the nearest time in the whole file.
-pub proof fn window_has_nearest_time(index: Index, file: [u8], moment: Int, tolerance: u64?) {
+// Searching a moment's window, and at most one other, is as good as comparing with every strike.
+pub proof fn two_windows_are_enough(index: Index, file: [u8], moment: Int, tolerance: u64?) {
   require file.size == index.file_size
 
-  spec times = times_in(file[index.size..], index.record_size)
+  spec all = file[index.size..]
+  spec times = times_in(all, index.record_size)
   spec window = index.window(moment)
   spec bytes = file[index.offset_of(window.first)..index.offset_of(window.end)]
+
+  // The moment's window gives the nearest time in the whole file.
+  claim if index.describes(file, moment) {
+    nearest_time(index, moment, tolerance, window, bytes) succeeds
+  }
 
   claim if is_in_order(times)
       and nearest_time(index, moment, tolerance, window, bytes) returns found {
     is_right_time(times, moment, tolerance, found)
   }
 
-  claim if index.describes(file, moment) {
-    nearest_time(index, moment, tolerance, window, bytes) succeeds
+  // Searching it for that time may fail, but never gives a wrong strike.
+  claim every time: Int {
+    if index.search(time, window, bytes) returns first { index.is_right(file, time, first) }
+  } by {
+    any_window_is_safe(index, file, time, window)
+  }
+
+  // Whichever window gives the first strike at that time, it's the answer.
+  claim every time: Int {
+    every first: Strike? {
+      if is_in_order(times)
+          and is_right_time(times, moment, tolerance, time)
+          and index.is_right(file, time, first) {
+        Nearest(moment, time, first) returns found
+          and is_right_nearest(all, index.record_size, moment, tolerance, found)
+      }
+    }
+  } by {
+    first_at_nearest_time(index, file, moment, tolerance, time, first)
   }
 
   window_has_rank(index, file, moment, window)
 }
 
 // The first strike at the nearest time is the nearest strike.
-pub proof fn first_at_nearest_time(
+proof fn first_at_nearest_time(
   index: Index,
   file: [u8],
   moment: Int,
