@@ -2,20 +2,20 @@
 # Killed saves' hidden files are removed as README.md says, and one that's in use is spared.
 . test/importers/setup.sh
 
-new_program deliverer
+new_program shared_archive
 allow_files
-as_importer bench/deliverer.stet > src/main.stet
+as_importer testing/programs/shared_archive.stet > src/main.stet
 clearing=$(readme_says 'file_changes\.')
 grep -qF "$clearing" src/main.stet
 stet build
-deliverer=$PWD/tmp/main
+shared_archive=$PWD/tmp/main
 mkdir archives
 cd archives
-"$deliverer" create
+"$shared_archive" create
 
 # Starts a save, and waits until it's writing its hidden file.
 hold() {
-  "$deliverer" hold "$1" &
+  "$shared_archive" hold "$1" &
   for _ in $(seq 600); do [ -e "$1" ] || sleep 0.05; done
 }
 
@@ -37,14 +37,14 @@ kill_saves() {
 
 for next in create 'deliver 1'; do
   kill_saves 1
-  "$deliverer" $next
+  "$shared_archive" $next
   expect_hidden 0
 done
 
 for count in 2 4; do
   kill_saves $count
   hold living
-  "$deliverer" clear
+  "$shared_archive" clear
   expect_hidden 1
   rm living
   wait $!

@@ -18,7 +18,7 @@ readme_says 'may use ' > asked
 echo "$needed" | diff asked -
 
 new_program in_memory
-as_importer examples/in_memory.stet > src/main.stet
+as_importer testing/programs/calls_in_memory.stet > src/main.stet
 expect_output <<'END'
 200: strike 1, at 250
 901: none
@@ -31,7 +31,7 @@ END
 
 new_program with_files
 allow_files
-as_importer examples/with_files.stet > src/main.stet
+as_importer testing/programs/calls_with_files.stet > src/main.stet
 expect_output <<'END'
 saved 112 bytes
 251: strike 3, 45000 A at 900

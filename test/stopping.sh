@@ -2,9 +2,9 @@
 # README.md's advice for letting other tasks run is safe, whenever the task is stopped.
 . test/importers/setup.sh
 
-new_program stopper
+new_program stopped_merges
 allow_files
-as_importer bench/stopper.stet > src/main.stet
+as_importer testing/programs/stopped_merges.stet > src/main.stet
 advice=$(readme_says 'tasks.uncanceled(')
 grep -qF "${advice%…*}" src/main.stet
 stet build

@@ -3,21 +3,21 @@
 set -e
 folder=$(mktemp -d)
 trap 'rm -r "$folder"' EXIT
-deliverer=$folder/deliverer
-stet build bench/deliverer.stet -o "$deliverer"
+shared_archive=$folder/shared_archive
+stet build testing/programs/shared_archive.stet -o "$shared_archive"
 mkdir "$folder/archives"
 cd "$folder/archives"
 
-"$deliverer" create
-"$deliverer" list > ../expected
+"$shared_archive" create
+"$shared_archive" list > ../expected
 
 deliver_25() {
   seq 0 40 960 | sed "s/\$/ $1/" >> ../expected
-  "$deliverer" deliver "$1" &
+  "$shared_archive" deliver "$1" &
 }
 
 expect_strikes() {
-  "$deliverer" list | sort > ../found
+  "$shared_archive" list | sort > ../found
   sort ../expected | diff - ../found
   test "$(wc -l < ../found)" -eq "$1"
 }
@@ -30,7 +30,7 @@ for program in $programs; do wait "$program"; done
 expect_strikes 204
 
 cp storm ../before
-"$deliverer" stall &
+"$shared_archive" stall &
 stalled=$!
 for _ in $(seq 300); do [ -e stalled ] || sleep 0.1; done
 expect_strikes 204  # A reader doesn't wait for the merge.

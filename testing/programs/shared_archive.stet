@@ -1,5 +1,5 @@
-// The programs of test/turns.sh and test/hidden_files.sh, which share the archive "storm" in the
-// current folder.
+// Saves, merges, lists or clears up after the archive "storm" in the current folder. test/turns.sh
+// and test/hidden_files.sh run several of these at once, and kill some of them.
 
 import cli
 import file_changes
@@ -20,7 +20,7 @@ type Command =
 Command is cli.Cli
 
 fn main() -> u8 {
-  match cli.read<Command>("deliverer") catch e { return cli.report(e) } {
+  match cli.read<Command>("shared_archive") catch e { return cli.report(e) } {
     :create => disk.save(grants.writable("."), "storm", 12, add => {
       for time in [100, 250, 251, 900] { add(record(time, 0)) }
     })

@@ -17,7 +17,7 @@ Options is cli.Cli { merges as "MERGES", strikes as "STRIKES" }
 const batch_count = 4000
 
 fn main() -> u8 {
-  options = cli.read<Options>("stopper") catch e { return cli.report(e) }
+  options = cli.read<Options>("stopped_merges") catch e { return cli.report(e) }
   start = Clock.monotonic()
   check(() => merge_as_advised(options.strikes))
   whole = Clock.monotonic() - start

@@ -1,5 +1,5 @@
-// Uses each call that README.md offers for files, apart from those in merge.stet and nearest.stet.
-// test/importers.sh runs it as a separate program.
+// Uses each call that README.md offers for files, apart from those in examples/merge.stet and
+// examples/nearest.stet. test/importers.sh runs it as a separate program.
 
 import grants
 import io
