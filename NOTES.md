@@ -11,7 +11,7 @@ None.
 5. A truncated file or a damaged index is refused. It never gives me a wrong strike, and never crashes my program. Damage to the records themselves needn't be noticed, nor need a file that's overwritten in place while it's open, so rules 1 and 3 and the bound in rule 2 are about records that are as I saved them. README.md says plainly that such damage can make a lookup fail, or give a wrong strike with no warning.
 6. A saved archive holds exactly the records that I gave it, and I'm told if they're out of order. I supply each record once, which is what the spec's "one pass" means. A save may park the records and copy them, and the fit may look again at the short run that it has in hand.
 7. After a merge, the archive has exactly its old strikes outside any replaced period, and those that I delivered. At a shared moment the target's come first, then each delivered archive's in the order listed, or the batches', all keeping their own order. It's byte for byte what a save of those records would give, with the target's record size and error, in a file or in memory.
-8. If a save or a merge fails, I'm told. Whether it fails or is cut off, my old file is still whole, and never has part of the new work. Only if the disk fails in the last step may a failure leave the whole new archive instead. A save or a merge that's canceled or runs out of time leaves no stray file, and nor does one that follows README.md's advice for letting other tasks run. An interrupted `cores.without_blocking` counts as a crash. What README.md says about the files that a crash leaves is true, and clearing hidden files never removes one that's in use.
+8. A save or a merge that fails or is cut off leaves my old file whole, and never leaves part of its work there. I'm told of a failure. Only if the disk fails in the last step may the whole new archive be there instead. One that's canceled or runs out of time leaves no stray file, unless it's inside a `cores.without_blocking` that's interrupted, which counts as a crash. README.md's advice for letting other tasks run leaves none, and a merge that follows it has only merged if it returns its counts, or by that last step. What I'm told about the files that a crash leaves is true, and clearing hidden files never removes one that's in use.
 9. Merges at the same time never lose each other's strikes. A killed one never blocks a later one, and lookups never wait for one's turn to end.
 10. A merge never replaces an archive that it didn't read, within the limits that README.md gives. If its name comes to mean another file, or none, it either finishes in the archive that it read, or fails with `TargetChanged` and changes no archive.
 11. A rejection names the first record at fault in my delivery. Its position counts the records that have been accepted, and runs on through my archives as listed, whatever their sizes. A record that's both outside the period and out of order counts as outside. If stored records are also out of order, I may be told of that instead.
@@ -20,7 +20,6 @@ None.
 
 ## Other rules
 - An archive may be empty, and then every lookup finds none.
-- The error may be 0, and is 32 if the caller doesn't choose one.
 - A file with bytes after its last record is refused, as is one of an unknown version.
 - If a file is cut short after it's opened, a read that reaches the missing part fails with `:truncated`, and other lookups still work.
 - A save replaces any regular file of that name, and refuses a symbolic link. A new file gets the permissions of the caller's `grants.writable`, which by default make it private.
